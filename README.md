@@ -1,0 +1,3 @@
+# shipmap
+
+Converts a customer's shipment record to a carrier's layout, and carries corrections back.
