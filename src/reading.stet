@@ -43,8 +43,8 @@ fn read_value(edit input: Scanner) -> Value {
 }
 
 fn read_fields(edit input: Scanner) -> Record {
-  var fields: Fields = Map(), layout = Layout { opening: input.eat_while(space) }
-  var has_more = not input.eat("}")
+  var fields: Fields = Map(), layout = read_opening(edit input, "}")
+  var has_more = not layout.was_empty
   while has_more {
     start = input.offset()
     name = read_text(edit input)
@@ -64,14 +64,24 @@ fn read_fields(edit input: Scanner) -> Record {
 }
 
 fn read_items(edit input: Scanner) -> Value {
-  var items = List<Value>(), layout = Layout { opening: input.eat_while(space) }
-  var has_more = not input.eat("]")
+  var items = List<Value>(), layout = read_opening(edit input, "]")
+  var has_more = not layout.was_empty
   while has_more {
     items.push(read_value(edit input))
     has_more = read_gap(edit input, edit layout, "]")
   }
 
   :list(items, Frozen.of(layout))
+}
+
+// Reads up to the first value of a list or a record, or past the bracket that ends an empty one.
+fn read_opening(edit input: Scanner, bracket: Str) -> Layout {
+  gap = input.eat_while(space)
+  if input.eat(bracket) {
+    Layout { was_empty: true, closing: gap }
+  } else {
+    Layout { opening: gap }
+  }
 }
 
 // Reads what follows a value in a list or a record. Returns whether another value comes next.

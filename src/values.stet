@@ -16,6 +16,7 @@ pub data Record { fields: Fields = Map(), layout: Frozen<Layout>? = none }
 
 // The text between the brackets of a list or a record, apart from its values.
 pub data Layout {
+  was_empty: Bool = false,  // Then all of its text is in `closing`.
   opening: Text = "",
   separators: List<Text> = [],  // Each has its comma.
   closing: Text = "",
