@@ -26,9 +26,11 @@ pub fn read_document(text: Str) -> Document fails scan.ParseError {
 
 pub fn read_record(edit input: Scanner) -> Record fails scan.ParseError {
   if not input.eat("\{") { fail input.error("expected a record, which begins with \{") }
-  read_fields(edit input) catch TooDeep(_) {
-    fail input.error("this is nested more than {max_nesting} levels deep")
-  }
+  read_fields(edit input) catch TooDeep(_) { fail too_deep(input) }
+}
+
+pub fn too_deep(input: Scanner) -> scan.ParseError {
+  input.error("this is nested more than {max_nesting} levels deep")
 }
 
 fn read_value(edit input: Scanner) -> Value {

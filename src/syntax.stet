@@ -1,0 +1,87 @@
+// Parses the mapping language, which README.md describes.
+import scan { LineIndex, Scanner }
+import ./field_paths { FieldPath, name_bytes }
+import ./mappings { Clash, Mapping, Piece, Rule }
+import ./reading { max_nesting }
+
+type Parser { input: Scanner, lines: LineIndex }
+
+pub fn parse(text: Str) -> Mapping fails scan.ParseError | Clash {
+  var input = scan.new(text, scan.Comments { line: "#" })
+  _ = input.eat(reading.byte_order_mark)
+  var parser = Parser { input, lines: LineIndex.new(text) }, pieces = List<Piece>()
+  while parser.input.skip_to_token() is not none {
+    piece = parser.piece([]) catch TooDeep(_) { fail reading.too_deep(parser.input) }
+    pieces.push(piece)
+  }
+
+  Mapping.new(pieces)
+}
+
+// The piece's sources are inside the customer's field `base`.
+fn Parser.piece(edit self, base: [Text]) -> Piece {
+  max_depth max_nesting
+
+  start = @next_offset()
+  rule = match @input.eat_word(name_bytes) {
+    "rename" => @rename(base)
+    "nest" => @nest(base)
+    else => fail @input.error_at(start, "expected a piece: rename or nest")
+  }
+
+  Piece { line: @lines.line_at(start), rule }
+}
+
+// rename SOURCE -> TARGET
+fn Parser.rename(edit self, base: [Text]) -> Rule {
+  source = @path(base)
+  @input.expect_token("->")
+  :link(source, :rename(@target()))
+}
+
+// nest [SOURCE] -> TARGET { PIECE... }
+fn Parser.nest(edit self, base: [Text]) -> Rule {
+  inner_base: List<Text> = if @input.skip_to_token() == '-' { base } else { @path(base) }
+  @input.expect_token("->")
+  target = @target()
+  @input.expect_token("\{")
+  :nest(target, @rest_of_block(inner_base))
+}
+
+fn Parser.rest_of_block(edit self, base: [Text]) -> List<Piece> {
+  var pieces = List<Piece>()
+  while not @input.eat_token("}") {
+    if @input.is_at_end() { fail @input.error("expected }") }
+    pieces.push(@piece(base))
+  }
+
+  pieces
+}
+
+fn Parser.path(edit self, base: [Text]) -> FieldPath {
+  var names: List<Text> = base + [@name()]
+  while @input.eat_token(".") { names.push(@name()) }
+  if names.size > max_nesting { fail reading.too_deep(@input) }
+  names
+}
+
+fn Parser.target(edit self) -> Text {
+  name = @name()
+  if @input.skip_to_token() == '.' {
+    fail @input.error("use nest to put one of the carrier's fields inside another")
+  }
+
+  name
+}
+
+fn Parser.name(edit self) -> Text {
+  if @input.skip_to_token() == '"' { return reading.read_text(edit @input) }
+  word = @input.eat_word(name_bytes)
+  if word.is_empty() { fail @input.error("expected a field's name") }
+  word
+}
+
+fn Parser.next_offset(edit self) -> Size {
+  _ = @input.skip_to_token()
+  @input.offset()
+}

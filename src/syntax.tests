@@ -1,0 +1,38 @@
+fn problem(text: Str) -> Text {
+  _ = parse(text) catch e {
+    return match e {
+      scan.ParseError(error) => "{error.line}:{error.column}: {error.message}"
+      Clash(clash) => "{clash.line}: {clash.message}"
+    }
+  }
+
+  "none"
+}
+
+test "a nest's source is put in front of the sources inside it" {
+  mapping = parse("# A comment\nnest a.b -> x \{\n  rename \"c d\" -> y  # Another\n}")
+  inner = Piece { line: 3, rule: :link(["a", "b", "c d"], :rename("y")) }
+  expect mapping.pieces == [Piece { line: 2, rule: :nest("x", [inner]) }]
+}
+
+test "a mistake is reported where it is" {
+  expect problem("\n  renam a -> b").starts_with("2:3: expected a piece: rename")
+  expect problem("rename a ->") == "1:12: expected a field's name"
+  expect problem("rename a -> b.c")
+    == "1:14: use nest to put one of the carrier's fields inside another"
+  expect problem(`nest -> a {`) == "1:12: expected }"
+  expect problem(`nest -> a {`.repeat(1002)).ends_with("nested more than 1000 levels deep")
+  expect problem("rename a{".a".repeat(1000)} -> b").ends_with("nested more than 1000 levels deep")
+}
+
+test "two pieces can't share a field" {
+  expect problem("rename a -> x\nrename b -> x") == "2: the carrier's x is already made on line 1"
+  expect problem("rename a -> x\nrename a -> y") == "2: the customer's a overlaps a on line 1"
+  expect problem("rename a -> x\nnest a -> y \{ rename b -> z }")
+    == "2: the customer's a.b overlaps a on line 1"
+  expect problem("nest -> y \{ rename a.b -> z }\nrename a -> x")
+    == "2: the customer's a overlaps a.b on line 1"
+  expect problem("nest -> y \{ rename a -> z\nrename b -> z }")
+    == "2: the carrier's z is already made on line 1"
+  expect problem("rename a.b -> x\nnest a -> y \{ rename c -> x }") == "none"
+}
