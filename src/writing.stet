@@ -4,12 +4,19 @@
 // values that share a line.
 import json
 import ./reading { Document }
-import ./values { Layout, Record, Scalar, Value }
+import ./values { Fields, Layout, Record, Scalar, Value }
 
 pub fn document_text(document: Document) -> Text {
   var out = copy document.before
   write_record(edit out, document.record, "\n")
   out + document.after
+}
+
+// Returns a whole file for a new record, with one value on each line.
+pub fn indented(take fields: Fields) -> Text {
+  var record = Record { fields }
+  record.forget_layout()
+  document_text(Document { before: "", record, after: "\n" })
 }
 
 // Returns the value on one line, for a message.

@@ -1,0 +1,51 @@
+// Runs a mapping forward, from the customer's record to the carrier's.
+import ./field_paths
+import ./mappings { Conversion, Mapping, Piece }
+import ./places { Place }
+import ./values { Fields, Record, Value }
+
+// What one piece did. If the customer's field is absent, so is the carrier's.
+pub data Step { place: Place, is_absent: Bool }
+
+pub data Mapped { carrier: Fields, steps: List<Step> }
+
+pub fn run(mapping: Mapping, customer: Record) -> Mapped {
+  var steps = List<Step>()
+  carrier = map_block(mapping.pieces, customer, Place {}, edit steps)
+  Mapped { carrier, steps }
+}
+
+fn map_block(pieces: [Piece], customer: Record, place: Place, edit steps: List<Step>) -> Fields {
+  var carrier: Fields = Map()
+  for piece in pieces {
+    map_piece(piece, customer, edit carrier, place.through(piece), edit steps)
+  }
+
+  carrier
+}
+
+fn map_piece(
+  piece: Piece,
+  customer: Record,
+  edit carrier: Fields,
+  place: Place,
+  edit steps: List<Step>,
+) {
+  match piece.rule {
+    :nest(target, pieces) => {
+      fields = map_block(pieces, customer, place, edit steps)
+      if not fields.is_empty() { carrier[target] = :record(Record { fields }) }
+    }
+    :link(source, conversion) => {
+      found = field_paths.find(customer, source)
+      steps.push(Step { place, is_absent: found is none })
+      if found is some(value) { convert(conversion, value, edit carrier) }
+    }
+  }
+}
+
+fn convert(conversion: Conversion, value: Value, edit carrier: Fields) {
+  match conversion {
+    :rename(target) => carrier[target] = value
+  }
+}

@@ -1,0 +1,31 @@
+import ./reading { read_document }
+import ./reports
+import ./syntax
+import ./writing
+
+fn mapped(mapping: Str, customer: Str) -> Text {
+  fields = run(syntax.parse(mapping), read_document(customer).record).carrier
+  writing.one_line(:record(Record { fields }))
+}
+
+fn report(mapping: Str, customer: Str) -> List<Text> {
+  run(syntax.parse(mapping), read_document(customer).record).steps.map(reports.step_line)
+}
+
+test "rename carries any value, and what isn't mentioned stays hidden" {
+  expect mapped("rename b -> x rename a.c -> y", `{"a": {"c": [1.10], "d": 2}, "b": null, "e": 3}`)
+    == `{"x": null, "y": [1.10]}`
+}
+
+test "a nest is left out if it would be empty" {
+  mapping = `nest -> x { nest a -> y { rename b -> z } }`
+  expect mapped(mapping, `{"a": {"b": 1}}`) == `{"x": {"y": {"z": 1}}}`
+  expect mapped(mapping, each(`{}`, `{"a": {}}`, `{"a": null}`, `{"a": "b"}`)) == `{}`
+}
+
+test "the report names the pieces that made each field" {
+  expect report("nest -> x \{\nrename a -> y\nrename b.c -> z }", `{"a": 1}`) == [
+    "a -> x.y, by nest (line 1) > rename (line 2)",
+    "b.c is absent, so there's no x.z, by nest (line 1) > rename (line 3)",
+  ]
+}

@@ -1,0 +1,39 @@
+// These tests run the real main on a simulated machine.
+import server/scenarios { CommandResult, run_command, write_file }
+
+const original = `{"id":"A1",  "note":"caf\u00e9"}`
+
+fn with_tool(scene: fn()) {
+  scenarios.run(
+    main,
+    autostart: false,
+    files: [("m.map", "rename id -> ref"), ("in.json", original)],
+    scene,
+  )
+}
+
+fn failed(exit_code: u8, message: Str) -> CommandResult {
+  CommandResult { exit_code, stderr: "shipmap: {message}\n" }
+}
+
+test "forward prints the carrier's record, and what each piece did" with scenarios {
+  with_tool(() => {
+    stdout = "\{\n  \"ref\": \"A1\"\n}\n"
+    expect run_command("forward m.map in.json")
+      == CommandResult { stdout, stderr: "id -> ref, by rename (line 1)\n" }
+    expect run_command("forward -q m.map in.json") == CommandResult { stdout }
+  })
+}
+
+test "a file that can't be used is named, with exit code 2" with scenarios {
+  with_tool(() => {
+    expect run_command("forward m.map x") == failed(2, "x: no such file or folder")
+    write_file("x", `{"id": }`)
+    expect run_command("forward m.map x") == failed(2, "x:1:8: expected a JSON value")
+    write_file("x", "rename")
+    expect run_command("forward x in.json") == failed(2, "x:1:7: expected a field's name")
+    write_file("x", "rename a -> c\nrename b -> c")
+    expect run_command("forward x in.json")
+      == failed(2, "x:2: the carrier's c is already made on line 1")
+  })
+}
