@@ -2,11 +2,13 @@
 import cli
 import io
 import scan
-import ./forward
+import ./backward { Refusal }
 import ./mappings { Clash, Mapping }
-import ./reading { Document }
+import ./reading
 import ./reports
+import ./shipments
 import ./syntax
+import ./values { Record }
 import ./writing
 
 // Converts a customer's shipment record to the carrier's layout, and carries corrections back.
@@ -16,12 +18,13 @@ data Options {
 }
 
 type Command =
-  | forward(mapping: cli.File, original: cli.File)  // make the carrier's record
+  | forward(mapping: cli.File, original: cli.File)                     // make the carrier's record
+  | backward(mapping: cli.File, original: cli.File, edited: cli.File)  // merge an edited one back
 
 Options is cli.Cli { quiet as "-q --quiet", command as "COMMAND" }
 
 // The ways that a run can fail. Each holds the message for the user.
-type Failure = bad_input(Text) | lost_output(Text)
+type Failure = refused(Text) | bad_input(Text) | lost_output(Text)
 
 data Output { record: Text, report: List<Text> }
 
@@ -29,6 +32,7 @@ fn main() -> u8 {
   options = cli.read<Options>("shipmap") catch e { return cli.report(e) }
   run(options) catch failure {
     (exit_code, message) = match failure {
+      :refused(message) => (1, message)
       :bad_input(message) => (2, message)
       :lost_output(message) => (3, message)
     }
@@ -42,7 +46,9 @@ fn main() -> u8 {
 
 fn run(options: Options) {
   output = match options.command {
-    :forward(mapping, original) => run_forward(load_mapping(mapping), load_record(original))
+    :forward(mapping, original) => run_forward(load_mapping(mapping), original)
+    :backward(mapping, original, edited) =>
+      run_backward(load_mapping(mapping), original, load_record(edited))
   }
 
   io.with_stdout(add => add(output.record)) catch e {
@@ -54,9 +60,22 @@ fn run(options: Options) {
   }
 }
 
-fn run_forward(mapping: Mapping, original: Document) -> Output {
-  mapped = forward.run(mapping, original.record)
+fn run_forward(mapping: Mapping, original: cli.File) -> Output {
+  text = load_text(original)
+  mapped = shipments.convert(mapping, text) catch error { fail syntax_error(original, error) }
   Output { record: writing.indented(mapped.carrier), report: mapped.steps.map(reports.step_line) }
+}
+
+fn run_backward(mapping: Mapping, original: cli.File, edited: Record) -> Output {
+  text = load_text(original)
+  correction = shipments.correct(mapping, text, edited) catch e {
+    fail match e {
+      scan.ParseError(error) => syntax_error(original, error)
+      Refusal(refusal) => Failure.refused(reports.refusal_line(refusal))
+    }
+  }
+
+  Output { record: correction.text, report: reports.change_lines(correction.changes) }
 }
 
 fn load_mapping(file: cli.File) -> Mapping {
@@ -69,9 +88,10 @@ fn load_mapping(file: cli.File) -> Mapping {
   }
 }
 
-fn load_record(file: cli.File) -> Document {
+fn load_record(file: cli.File) -> Record {
   text = load_text(file)
-  reading.read_document(text) catch error { fail syntax_error(file, error) }
+  document = reading.read_document(text) catch error { fail syntax_error(file, error) }
+  document.record
 }
 
 fn load_text(file: cli.File) -> Text {

@@ -37,3 +37,31 @@ test "a file that can't be used is named, with exit code 2" with scenarios {
       == failed(2, "x:2: the carrier's c is already made on line 1")
   })
 }
+
+test "backward prints the customer's record, and the pieces that handled each change"
+    with scenarios {
+  with_tool(() => {
+    write_file("edited.json", run_command("forward m.map in.json").stdout)
+    expect run_command("backward m.map in.json edited.json")
+      == CommandResult { stdout: original, stderr: "No changes.\n" }
+
+    write_file("edited.json", `{"ref": "B2"}`)
+    expect run_command("backward m.map in.json edited.json") == CommandResult {
+      stdout: `{"id":"B2",  "note":"caf\u00e9"}`,
+      stderr: `
+        1 change for the customer:
+          change id from "A1" to "B2"
+            for ref, by rename (line 1)
+
+        `,
+    }
+  })
+}
+
+test "a refusal prints no record, and has exit code 1" with scenarios {
+  with_tool(() => {
+    write_file("edited.json", `{"ref": "B2", "note": ""}`)
+    expect run_command("backward m.map in.json edited.json")
+      == failed(1, "note is refused: no piece makes this field")
+  })
+}

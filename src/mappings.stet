@@ -25,6 +25,13 @@ pub fn Piece.targets(self) -> List<Text> {
   }
 }
 
+pub fn Piece.makes(self, name: Str) -> Bool {
+  match @rule {
+    :nest(target, _) => name == target
+    :link(_, :rename(target)) => name == target
+  }
+}
+
 pub fn Piece.keyword(self) -> Str {
   match @rule {
     :nest(_, _) => "nest"
@@ -44,9 +51,8 @@ fn check_block(pieces: [Piece]) fails Clash {
 }
 
 fn check_targets_differ(piece: Piece, earlier: Piece) fails Clash {
-  taken = earlier.targets()
   for target in piece.targets() {
-    if taken.has(target) {
+    if earlier.makes(target) {
       message = "the carrier's {name_text(target)} is already made on line {earlier.line}"
       fail Clash { line: piece.line, message }
     }

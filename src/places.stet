@@ -22,7 +22,11 @@ pub fn Place.customer_field(self, path: [Text]) -> Text {
   extended(@customer, ".", path_text(path))
 }
 
-pub fn Place.carrier_field(self, name: Str) -> Text { extended(@carrier, ".", name_text(name)) }
+pub fn Place.at_carrier_field(self, name: Str) -> Place {
+  Place { ..self, carrier: @carrier_field(name) }
+}
+
+fn Place.carrier_field(self, name: Str) -> Text { extended(@carrier, ".", name_text(name)) }
 
 fn extended(start: Str, separator: Str, next: Str) -> Text {
   if start.is_empty() { next } else { "{start}{separator}{next}" }

@@ -1,7 +1,37 @@
 // The wording of what the pieces did.
+import ./backward { Change, Refusal }
 import ./forward { Step }
+import ./writing { one_line }
 
 pub fn step_line(step: Step) -> Text {
   link = if step.is_absent { "is absent, so there's no" } else { "->" }
   "{step.place.customer} {link} {step.place.carrier}, by {step.place.pieces}"
+}
+
+pub fn change_lines(changes: [Change]) -> List<Text> {
+  if changes.is_empty() { return ["No changes."] }
+
+  var lines: List<Text> = ["{changes.size.with_noun("change", "changes")} for the customer:"]
+  for change in changes {
+    lines.push("  {instruction(change)}")
+    lines.push("    for {change.place.carrier}, by {change.place.pieces}")
+  }
+
+  lines
+}
+
+fn instruction(change: Change) -> Text {
+  field = change.place.customer
+  match change.action {
+    :add(value) => "add {field} as {one_line(value)}"
+    :remove(value) => "remove {field}, which was {one_line(value)}"
+    :replace(was, now) => "change {field} from {one_line(was)} to {one_line(now)}"
+  }
+}
+
+pub fn refusal_line(refusal: Refusal) -> Text {
+  place = refusal.place
+  field = if place.carrier.is_empty() { "the edit" } else { place.carrier[..] }
+  pieces = if place.pieces.is_empty() { "" } else { " by {place.pieces}" }
+  "{field} is refused{pieces}: {refusal.reason}"
 }

@@ -1,0 +1,102 @@
+// Runs a mapping backward, merging the carrier's edited record into the customer's.
+import ./field_paths
+import ./mappings { Conversion, Mapping, Piece }
+import ./places { Place }
+import ./values { Fields, Record, Value }
+
+// The edit at this place can't be carried back.
+pub data Refusal { place: Place, reason: Text }
+
+// Something for the customer to change.
+pub data Change { place: Place, action: Action }
+
+pub type Action = add(Value) | remove(Value) | replace(was: Value, now: Value)
+
+pub data Merged { customer: Record, changes: List<Change> }
+
+pub fn run(mapping: Mapping, take customer: Record, edited: Fields) -> Merged {
+  var changes = List<Change>()
+  merge_block(mapping.pieces, edit customer, edited, Place {}, edit changes)
+  Merged { customer, changes }
+}
+
+fn merge_block(
+  pieces: [Piece],
+  edit customer: Record,
+  edited: Fields,
+  place: Place,
+  edit changes: List<Change>,
+) {
+  for name, _ in edited {
+    if not pieces.any(piece => piece.makes(name)) {
+      fail Refusal { place: place.at_carrier_field(name), reason: "no piece makes this field" }
+    }
+  }
+
+  for piece in pieces {
+    merge_piece(piece, edit customer, edited, place, edit changes)
+  }
+}
+
+fn merge_piece(
+  piece: Piece,
+  edit customer: Record,
+  edited: Fields,
+  outer: Place,
+  edit changes: List<Change>,
+) {
+  place = outer.through(piece)
+  match piece.rule {
+    :nest(target, pieces) => {
+      merge_block(pieces, edit customer, nested_fields(edited, target, place), place, edit changes)
+    }
+    :link(source, conversion) => {
+      was = field_paths.find(customer, source)
+      now = convert_back(conversion, was, edited, place, edit changes)
+      some(value) = now else return field_paths.remove(edit customer, source)
+      field_paths.put(edit customer, source, value) catch blocked {
+        parent = outer.customer_field(source[..blocked.depth])
+        fail Refusal {
+          place,
+          reason: "the customer's {parent} isn't a record, so it can't hold this",
+        }
+      }
+    }
+  }
+}
+
+fn nested_fields(edited: Fields, target: Str, place: Place) -> Fields {
+  value = edited.get(target) else return Map()
+  :record(record) = value else fail Refusal { place, reason: "it has to be a record" }
+  if record.fields.is_empty() {
+    fail Refusal { place, reason: "an empty record is never made, so remove it altogether" }
+  }
+
+  record.fields
+}
+
+// Returns what the customer's field has to hold, or none if it has to be absent.
+fn convert_back(
+  conversion: Conversion,
+  was: Value?,
+  edited: Fields,
+  place: Place,
+  edit changes: List<Change>,
+) -> Value? {
+  now: Value? = match conversion {
+    :rename(target) => edited.get(target)
+  }
+
+  action = difference(was, now) else return was  // That keeps the customer's own spelling.
+  changes.push(Change { place, action })
+  now
+}
+
+fn difference(was: Value?, now: Value?) -> Action? {
+  match (was, now) {
+    (none, none) => none
+    (none, some(added)) => :add(added)
+    (some(removed), none) => :remove(removed)
+    (some(a), some(b)) => if values.is_same(a, b) { none } else { :replace(a, b) }
+  }
+}

@@ -1,0 +1,63 @@
+import ./reading { read_document }
+import ./reports
+import ./shipments
+import ./syntax
+
+// Returns the customer's corrected text, or the refusal.
+fn merged(mapping: Str, original: Str, edited: Str) -> Text {
+  correction = shipments.correct(
+    syntax.parse(mapping),
+    original,
+    read_document(edited).record,
+  ) catch Refusal(refusal) {
+    return reports.refusal_line(refusal)
+  }
+
+  correction.text
+}
+
+fn report(mapping: Str, original: Str, edited: Str) -> Text {
+  correction = shipments.correct(syntax.parse(mapping), original, read_document(edited).record)
+  reports.change_lines(correction.changes).join("\n")
+}
+
+test "fields are changed, added and removed, and the rest is left as it was written" {
+  mapping = `rename a -> w  nest b -> x { rename c -> y  rename d -> z }  rename e -> v`
+  original = `{"e":"\u00e9", "a" : 1, "b": {"c": 2, "hidden": 1.0e0}}`
+  edited = `{"x": {"z": [  3]}, "w": 1.0, "v": "é"}`
+  expect merged(mapping, original, edited)
+    == `{"e":"\u00e9", "a" : 1.0, "b": {"hidden": 1.0e0, "d": [3]}}`
+  expect report(mapping, original, edited) == `
+    3 changes for the customer:
+      change a from 1 to 1.0
+        for w, by rename (line 1)
+      remove b.c, which was 2
+        for x.y, by nest (line 1) > rename (line 1)
+      add b.d as [3]
+        for x.z, by nest (line 1) > rename (line 1)
+    `
+}
+
+test "a nest is a record with something in it, or is absent" {
+  mapping = `nest a -> x { rename b -> y }`
+  original = `{"a": {"b": 1, "hidden": 2}}`
+  expect merged(mapping, original, `{}`) == `{"a": {"hidden": 2}}`
+  expect merged(mapping, original, `{"x": {}}`)
+    == "x is refused by nest (line 1): an empty record is never made, so remove it altogether"
+  expect merged(mapping, original, `{"x": null}`)
+    == "x is refused by nest (line 1): it has to be a record"
+  expect merged(mapping, original, `{"x": {"hidden": 3}}`)
+    == "x.hidden is refused by nest (line 1): no piece makes this field"
+}
+
+test "a new field doesn't overwrite the customer's data" {
+  expect merged("rename a.b -> x", `{"a": "mine"}`, `{"x": 1}`)
+    == "x is refused by rename (line 1): the customer's a isn't a record, so it can't hold this"
+}
+
+test "a correction that would be too deep to read is refused" {
+  edited = `{"x":` + "[".repeat(1000) + "]".repeat(1000) + "}"
+  expect merged("rename a.b -> x", `{}`, edited)
+    == "the edit is refused: the customer's record would be unreadable: "
+      + "this is nested more than 1000 levels deep"
+}

@@ -1,0 +1,54 @@
+// Both directions of a mapping, on the text of a customer's file.
+import ./backward { Change, Refusal }
+import ./forward { Mapped }
+import ./mappings { Mapping }
+import ./places { Place }
+import ./reading { Document }
+import ./values { Record, alike_fields, are_same_fields }
+import ./writing
+
+pub data Correction { text: Text, changes: List<Change> }
+
+pub fn convert(mapping: Mapping, original: Str) -> Mapped {
+  forward.run(mapping, reading.read_document(original).record)
+}
+
+pub fn correct(mapping: Mapping, original: Str, edited: Record) -> Correction {
+  // Sending back an unedited record gives the original, byte for byte.
+  claim if convert(mapping, original) returns sent and alike_fields(sent.carrier, edited.fields) {
+    succeeds and result.text == original and result.changes.is_empty()
+  }
+
+  // The text of an accepted correction, mapped forward again, gives the edited record.
+  claim if succeeds {
+    alike_fields(convert(mapping, result.text).carrier, edited.fields)
+  }
+
+  if are_same_fields(convert(mapping, original).carrier, edited.fields) {
+    return Correction { text: original, changes: [] }
+  }
+
+  correction = merge_into_text(mapping, original, edited)
+
+  // Reading and writing JSON aren't proved, so check the very text that will be printed.
+  again = convert(mapping, correction.text) catch error {
+    fail Refusal {
+      place: Place {},
+      reason: "the customer's record would be unreadable: {error.message}",
+    }
+  }
+
+  if not are_same_fields(again.carrier, edited.fields) {
+    panic("a correction doesn't map forward to the edited record")
+  }
+
+  correction
+}
+
+fn merge_into_text(mapping: Mapping, original: Str, take edited: Record) -> Correction {
+  Document { before, record, after } = reading.read_document(original)
+  edited.forget_layout()  // Its indentation would be out of place in the customer's file.
+  merged = backward.run(mapping, record, edited.fields)
+  text = writing.document_text(Document { before, record: merged.customer, after })
+  Correction { text, changes: merged.changes }
+}
