@@ -1,8 +1,9 @@
 // Runs a mapping backward, merging the carrier's edited record into the customer's.
 import ./field_paths
-import ./mappings { Conversion, Mapping, Piece }
+import ./mappings { Codes, Conversion, Mapping, Piece }
 import ./places { Place }
 import ./values { Fields, Record, Value }
+import ./writing { one_line, scalar_text }
 
 // The edit at this place can't be carried back.
 pub data Refusal { place: Place, reason: Text }
@@ -85,11 +86,28 @@ fn convert_back(
 ) -> Value? {
   now: Value? = match conversion {
     :rename(target) => edited.get(target)
+    :translate(target, codes) => translate_back(codes, was, edited.get(target), place)
   }
 
   action = difference(was, now) else return was  // That keeps the customer's own spelling.
   changes.push(Change { place, action })
   now
+}
+
+// Several of the customer's codes may share a translation. The original one stays if it can, and
+// otherwise the first in the table is chosen.
+fn translate_back(codes: Codes, was: Value?, edited: Value?, place: Place) -> Value? {
+  value = try edited
+  if value is :scalar(wanted, _) {
+    if was is some(:scalar(code, _)) and codes.get(code) == wanted { return was }
+
+    for code, translated in codes {
+      if translated == wanted { return :scalar(code, none) }
+    }
+  }
+
+  choices = Set.of(codes.values()).map(code => scalar_text(code)).join(", ")
+  fail Refusal { place, reason: "{one_line(value)} isn't one of the table's codes [{choices}]" }
 }
 
 fn difference(was: Value?, now: Value?) -> Action? {

@@ -61,3 +61,12 @@ test "a correction that would be too deep to read is refused" {
     == "the edit is refused: the customer's record would be unreadable: "
       + "this is nested more than 1000 levels deep"
 }
+
+test "a shared code goes back to the original one, or else to the first in the table" {
+  mapping = `rename b -> y  translate a -> x { "road" -> "STD", "rail" -> "STD", "air" -> "EXP" }`
+  expect merged(mapping, `{"a": "rail"}`, `{"x": "STD", "y": 1}`) == `{"a": "rail", "b": 1}`
+  expect merged(mapping, each(`{"a": "air"}`, `{}`), `{"x": "STD"}`).contains(`"a": "road"`)
+  expect merged(mapping, `{"a": "air"}`, `{}`) == `{}`
+  expect merged(mapping, `{"a": "air"}`, `{"x": "road"}`)
+    == `x is refused by translate (line 1): "road" isn't one of the table's codes ["STD", "EXP"]`
+}

@@ -1,8 +1,12 @@
 // Runs a mapping forward, from the customer's record to the carrier's.
 import ./field_paths
-import ./mappings { Conversion, Mapping, Piece }
+import ./mappings { Codes, Conversion, Mapping, Piece }
 import ./places { Place }
-import ./values { Fields, Record, Value }
+import ./values { Fields, Record, Scalar, Value }
+import ./writing { one_line }
+
+// The customer's record doesn't suit the piece at this place.
+pub data Misfit { place: Place, reason: Text }
 
 // What one piece did. If the customer's field is absent, so is the carrier's.
 pub data Step { place: Place, is_absent: Bool }
@@ -39,13 +43,19 @@ fn map_piece(
     :link(source, conversion) => {
       found = field_paths.find(customer, source)
       steps.push(Step { place, is_absent: found is none })
-      if found is some(value) { convert(conversion, value, edit carrier) }
+      if found is some(value) { convert(conversion, value, edit carrier, place) }
     }
   }
 }
 
-fn convert(conversion: Conversion, value: Value, edit carrier: Fields) {
+fn convert(conversion: Conversion, value: Value, edit carrier: Fields, place: Place) {
   match conversion {
     :rename(target) => carrier[target] = value
+    :translate(target, codes) => carrier[target] = :scalar(translate(codes, value, place), none)
   }
+}
+
+fn translate(codes: Codes, value: Value, place: Place) -> Scalar {
+  if value is :scalar(code, _) and codes.get(code) is some(translated) { return translated }
+  fail Misfit { place, reason: "{one_line(value)} isn't in the table" }
 }

@@ -29,3 +29,10 @@ test "the report names the pieces that made each field" {
     "b.c is absent, so there's no x.z, by nest (line 1) > rename (line 3)",
   ]
 }
+
+test "translate looks a code up" {
+  mapping = `translate a -> x { "yes" -> true, 0 -> "zero" }`
+  expect mapped(mapping, `{"a": "yes"}`) == `{"x": true}`
+  expect mapped(mapping, `{"a": 0}`) == `{"x": "zero"}`
+  expect mapped(mapping, `{"a": "0"}`) fails Misfit { reason: `"0" isn't in the table`, .. }
+}

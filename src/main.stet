@@ -3,6 +3,7 @@ import cli
 import io
 import scan
 import ./backward { Refusal }
+import ./forward { Misfit }
 import ./mappings { Clash, Mapping }
 import ./reading
 import ./reports
@@ -62,7 +63,13 @@ fn run(options: Options) {
 
 fn run_forward(mapping: Mapping, original: cli.File) -> Output {
   text = load_text(original)
-  mapped = shipments.convert(mapping, text) catch error { fail syntax_error(original, error) }
+  mapped = shipments.convert(mapping, text) catch e {
+    fail match e {
+      scan.ParseError(error) => syntax_error(original, error)
+      Misfit(misfit) => misfit_error(original, misfit)
+    }
+  }
+
   Output { record: writing.indented(mapped.carrier), report: mapped.steps.map(reports.step_line) }
 }
 
@@ -71,6 +78,7 @@ fn run_backward(mapping: Mapping, original: cli.File, edited: Record) -> Output 
   correction = shipments.correct(mapping, text, edited) catch e {
     fail match e {
       scan.ParseError(error) => syntax_error(original, error)
+      Misfit(misfit) => misfit_error(original, misfit)
       Refusal(refusal) => Failure.refused(reports.refusal_line(refusal))
     }
   }
@@ -100,4 +108,8 @@ fn load_text(file: cli.File) -> Text {
 
 fn syntax_error(file: cli.File, error: scan.ParseError) -> Failure {
   :bad_input("{file.text()}:{error.line}:{error.column}: {error.message}")
+}
+
+fn misfit_error(file: cli.File, misfit: Misfit) -> Failure {
+  :bad_input("{file.text()}: {reports.misfit_line(misfit)}")
 }

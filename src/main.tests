@@ -65,3 +65,12 @@ test "a refusal prints no record, and has exit code 1" with scenarios {
       == failed(1, "note is refused: no piece makes this field")
   })
 }
+
+test "an original that doesn't fit the mapping is bad input, and not a refusal" with scenarios {
+  with_tool(() => {
+    write_file("m.map", `translate id -> ref { 1 -> 2 }`)
+    misfit = failed(2, `in.json: id doesn't fit translate (line 1): "A1" isn't in the table`)
+    expect run_command("forward m.map in.json") == misfit
+    expect run_command("backward m.map in.json in.json") == misfit
+  })
+}

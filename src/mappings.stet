@@ -1,12 +1,16 @@
 // What a mapping is made of, and the checks that let it run backward.
 import ./field_paths { FieldPath, name_text, path_text }
+import ./values { Scalar }
 
 pub data Piece { line: Int, rule: Rule }
 
 // A source is a field of the customer's, and a target is the name of one of the carrier's.
 pub type Rule = nest(target: Text, List<Piece>) | link(source: FieldPath, Conversion)
 
-pub type Conversion = | rename(target: Text)
+pub type Conversion = rename(target: Text) | translate(target: Text, Codes)
+
+// The carrier's code for each of the customer's, in the order that they were written.
+pub type Codes = Map<Scalar, Scalar>
 
 pub type Mapping { pub readonly pieces: List<Piece> }
 
@@ -21,14 +25,14 @@ pub fn Mapping.new(take pieces: List<Piece>) -> Mapping fails Clash {
 pub fn Piece.targets(self) -> List<Text> {
   match @rule {
     :nest(target, _) => [target]
-    :link(_, :rename(target)) => [target]
+    :link(_, :rename(target) | :translate(target, _)) => [target]
   }
 }
 
 pub fn Piece.makes(self, name: Str) -> Bool {
   match @rule {
     :nest(target, _) => name == target
-    :link(_, :rename(target)) => name == target
+    :link(_, :rename(target) | :translate(target, _)) => name == target
   }
 }
 
@@ -36,6 +40,7 @@ pub fn Piece.keyword(self) -> Str {
   match @rule {
     :nest(_, _) => "nest"
     :link(_, :rename(_)) => "rename"
+    :link(_, :translate(_, _)) => "translate"
   }
 }
 

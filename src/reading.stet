@@ -8,7 +8,7 @@ pub const byte_order_mark = "\u{feff}"
 
 const space = ascii_set(" \t\r\n")
 const quote_or_escape = ascii_set(`"\`)
-const word_bytes = ascii_set_where(c => c.is_letter() or c.is_digit() or c is '+' | '-' | '.')
+const word_bytes = ascii_set_where(c => c.is_letter() or c.is_digit() or c is '+' | '.')
 
 // A whole file: one record, and the blank text around it.
 pub data Document { before: Text, record: Record, after: Text }
@@ -105,7 +105,12 @@ pub fn read_scalar(edit input: Scanner) -> Scalar {
   if input.peek_byte() == '"' { return :text(read_text(edit input)) }
 
   start = input.offset()
-  match input.eat_while(word_bytes) {
+  input.skip_while(word_bytes)
+
+  // A minus is part of the word, unless it begins a mapping's arrow, as in `1->2`.
+  while not input.rest.starts_with("->") and input.eat("-") { input.skip_while(word_bytes) }
+
+  match input.text_since(start) {
     "null" => :null
     "true" => :bool(true)
     "false" => :bool(false)

@@ -1,6 +1,6 @@
 // The wording of what the pieces did.
 import ./backward { Change, Refusal }
-import ./forward { Step }
+import ./forward { Misfit, Step }
 import ./writing { one_line }
 
 pub fn step_line(step: Step) -> Text {
@@ -34,4 +34,8 @@ pub fn refusal_line(refusal: Refusal) -> Text {
   field = if place.carrier.is_empty() { "the edit" } else { place.carrier[..] }
   pieces = if place.pieces.is_empty() { "" } else { " by {place.pieces}" }
   "{field} is refused{pieces}: {refusal.reason}"
+}
+
+pub fn misfit_line(misfit: Misfit) -> Text {
+  "{misfit.place.customer} doesn't fit {misfit.place.pieces}: {misfit.reason}"
 }

@@ -1,6 +1,7 @@
 // Both directions of a mapping, on the text of a customer's file.
+import scan
 import ./backward { Change, Refusal }
-import ./forward { Mapped }
+import ./forward { Mapped, Misfit }
 import ./mappings { Mapping }
 import ./places { Place }
 import ./reading { Document }
@@ -31,10 +32,10 @@ pub fn correct(mapping: Mapping, original: Str, edited: Record) -> Correction {
   correction = merge_into_text(mapping, original, edited)
 
   // Reading and writing JSON aren't proved, so check the very text that will be printed.
-  again = convert(mapping, correction.text) catch error {
-    fail Refusal {
-      place: Place {},
-      reason: "the customer's record would be unreadable: {error.message}",
+  again = convert(mapping, correction.text) catch e {
+    match e {
+      scan.ParseError(error) => fail unreadable(error)
+      Misfit(_) => panic("a correction doesn't fit its own mapping")
     }
   }
 
@@ -43,6 +44,11 @@ pub fn correct(mapping: Mapping, original: Str, edited: Record) -> Correction {
   }
 
   correction
+}
+
+// An edited value that's within the limit on nesting can be past it in the customer's layout.
+fn unreadable(error: scan.ParseError) -> Refusal {
+  Refusal { place: Place {}, reason: "the customer's record would be unreadable: {error.message}" }
 }
 
 fn merge_into_text(mapping: Mapping, original: Str, take edited: Record) -> Correction {

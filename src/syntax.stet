@@ -1,8 +1,9 @@
 // Parses the mapping language, which README.md describes.
 import scan { LineIndex, Scanner }
 import ./field_paths { FieldPath, name_bytes }
-import ./mappings { Clash, Mapping, Piece, Rule }
+import ./mappings { Clash, Codes, Mapping, Piece, Rule }
 import ./reading { max_nesting }
+import ./values { Scalar }
 
 type Parser { input: Scanner, lines: LineIndex }
 
@@ -26,7 +27,8 @@ fn Parser.piece(edit self, base: [Text]) -> Piece {
   rule = match @input.eat_word(name_bytes) {
     "rename" => @rename(base)
     "nest" => @nest(base)
-    else => fail @input.error_at(start, "expected a piece: rename or nest")
+    "translate" => @translate(base)
+    else => fail @input.error_at(start, "expected a piece: rename, nest or translate")
   }
 
   Piece { line: @lines.line_at(start), rule }
@@ -41,11 +43,38 @@ fn Parser.rename(edit self, base: [Text]) -> Rule {
 
 // nest [SOURCE] -> TARGET { PIECE... }
 fn Parser.nest(edit self, base: [Text]) -> Rule {
-  inner_base: List<Text> = if @input.skip_to_token() == '-' { base } else { @path(base) }
+  inner_base: List<Text> = if @input.skip_to_token() == '-' { copy base } else { @path(base) }
   @input.expect_token("->")
   target = @target()
   @input.expect_token("\{")
   :nest(target, @rest_of_block(inner_base))
+}
+
+// translate SOURCE -> TARGET { CODE -> CODE ... }
+fn Parser.translate(edit self, base: [Text]) -> Rule {
+  source = @path(base)
+  @input.expect_token("->")
+  target = @target()
+  @input.expect_token("\{")
+  var codes: Codes = Map()
+  while not @input.eat_token("}") {
+    start = @next_offset()
+    code = @code()
+    if codes.has(code) {
+      fail @input.error_at(start, "this code is already in the table")
+    }
+
+    @input.expect_token("->")
+    codes[code] = @code()
+    _ = @input.eat_token(",")
+  }
+
+  :link(source, :translate(target, codes))
+}
+
+fn Parser.code(edit self) -> Scalar {
+  _ = @input.skip_to_token()
+  reading.read_scalar(edit @input)
 }
 
 fn Parser.rest_of_block(edit self, base: [Text]) -> List<Piece> {

@@ -36,3 +36,9 @@ test "two pieces can't share a field" {
     == "2: the carrier's z is already made on line 1"
   expect problem("rename a.b -> x\nnest a -> y \{ rename c -> x }") == "none"
 }
+
+test "a code is any JSON scalar, and the customer's can't repeat" {
+  expect problem(`translate a->b{1->-2e-1,null->"" true->false}`) == "none"
+  expect problem(`translate a -> b { 1 -> 2, 1 -> 3 }`) == "1:28: this code is already in the table"
+  expect problem(`translate a -> b { GB -> 2 }`) == "1:20: expected a JSON value"
+}
