@@ -1,7 +1,9 @@
 // Runs a mapping backward, merging the carrier's edited record into the customer's.
-import ./field_paths
+import json
+import ./field_paths { name_text }
 import ./mappings { Codes, Conversion, Mapping, Piece }
 import ./places { Place }
+import ./splitting { Split }
 import ./values { Fields, Record, Value }
 import ./writing { one_line, scalar_text }
 
@@ -87,8 +89,10 @@ fn convert_back(
   now: Value? = match conversion {
     :rename(target) => edited.get(target)
     :translate(target, codes) => translate_back(codes, was, edited.get(target), place)
+    :split(split) => join_parts(split, edited, place)
   }
 
+  if now is none and conversion.counts_as_absent(was) { return was }
   action = difference(was, now) else return was  // That keeps the customer's own spelling.
   changes.push(Change { place, action })
   now
@@ -108,6 +112,37 @@ fn translate_back(codes: Codes, was: Value?, edited: Value?, place: Place) -> Va
 
   choices = Set.of(codes.values()).map(code => scalar_text(code)).join(", ")
   fail Refusal { place, reason: "{one_line(value)} isn't one of the table's codes [{choices}]" }
+}
+
+fn join_parts(split: Split, edited: Fields, place: Place) -> Value? {
+  parts = edited_parts(split, edited, place)
+  if parts.is_empty() { return none }
+
+  text = parts.join(split.separator)
+  again = split.cut(text)
+  if again != parts {
+    listing = again.map(part => json.quote(part)).join(" + ")
+    fail Refusal { place, reason: "{json.quote(text)} would split differently, as {listing}" }
+  }
+
+  :scalar(:text(text), none)
+}
+
+fn edited_parts(split: Split, edited: Fields, place: Place) -> List<Text> {
+  var parts = List<Text>()
+  for index, target in split.targets {
+    value = edited.get(target) else continue
+    :scalar(:text(part), _) = value
+      else fail Refusal { place, reason: "{name_text(target)} has to be text" }
+    if parts.size < index {
+      missing = name_text(split.targets[parts.size])
+      fail Refusal { place, reason: "there can't be {name_text(target)} without {missing}" }
+    }
+
+    parts.push(part)
+  }
+
+  parts
 }
 
 fn difference(was: Value?, now: Value?) -> Action? {

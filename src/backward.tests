@@ -70,3 +70,26 @@ test "a shared code goes back to the original one, or else to the first in the t
   expect merged(mapping, `{"a": "air"}`, `{"x": "road"}`)
     == `x is refused by translate (line 1): "road" isn't one of the table's codes ["STD", "EXP"]`
 }
+
+const town = `split town on ", " -> city, zip  rename b -> y`
+
+test "edited parts are joined" {
+  expect merged(town, `{"town": "Ely"}`, `{"zip": "CB7, UK", "city": "Ely"}`)
+    == `{"town": "Ely, CB7, UK"}`
+  expect merged(town, `{"town": "Ely, CB7"}`, `{"city": "Ely"}`) == `{"town": "Ely"}`
+  expect merged(town, `{"town": "Ely, CB7"}`, `{}`) == `{}`
+  expect merged(town, `{"town": null}`, `{"city": ""}`) == `{"town": ""}`
+  expect merged(town, `{"town": null}`, `{"y": 1}`) == `{"town": null, "b": 1}`
+}
+
+test "parts that wouldn't come back the same are refused" {
+  refused = "city + zip is refused by split (line 1): "
+  expect merged(town, `{}`, `{"city": "Ely, Cambs", "zip": "CB7"}`)
+    == refused + `"Ely, Cambs, CB7" would split differently, as "Ely" + "Cambs, CB7"`
+  expect merged(town, `{}`, `{"zip": "CB7"}`) == refused + "there can't be zip without city"
+  expect merged(town, `{}`, `{"city": "Ely", "zip": 7}`) == refused + "zip has to be text"
+
+  // Neither part has the separator in it, but the join has an earlier one.
+  expect merged(`split a on "--" -> city, zip`, `{}`, `{"city": "a-", "zip": "b"}`)
+    == refused + `"a---b" would split differently, as "a" + "-b"`
+}

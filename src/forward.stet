@@ -2,6 +2,7 @@
 import ./field_paths
 import ./mappings { Codes, Conversion, Mapping, Piece }
 import ./places { Place }
+import ./splitting { Split }
 import ./values { Fields, Record, Scalar, Value }
 import ./writing { one_line }
 
@@ -42,8 +43,9 @@ fn map_piece(
     }
     :link(source, conversion) => {
       found = field_paths.find(customer, source)
-      steps.push(Step { place, is_absent: found is none })
-      if found is some(value) { convert(conversion, value, edit carrier, place) }
+      is_absent = conversion.counts_as_absent(found)
+      steps.push(Step { place, is_absent })
+      if not is_absent and found is some(value) { convert(conversion, value, edit carrier, place) }
     }
   }
 }
@@ -52,10 +54,16 @@ fn convert(conversion: Conversion, value: Value, edit carrier: Fields, place: Pl
   match conversion {
     :rename(target) => carrier[target] = value
     :translate(target, codes) => carrier[target] = :scalar(translate(codes, value, place), none)
+    :split(split) => add_parts(split, value, edit carrier, place)
   }
 }
 
 fn translate(codes: Codes, value: Value, place: Place) -> Scalar {
   if value is :scalar(code, _) and codes.get(code) is some(translated) { return translated }
   fail Misfit { place, reason: "{one_line(value)} isn't in the table" }
+}
+
+fn add_parts(split: Split, value: Value, edit carrier: Fields, place: Place) {
+  :scalar(:text(text), _) = value else fail Misfit { place, reason: "it isn't text" }
+  for index, part in split.cut(text) { carrier[split.targets[index]] = :scalar(:text(part), none) }
 }

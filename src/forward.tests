@@ -36,3 +36,11 @@ test "translate looks a code up" {
   expect mapped(mapping, `{"a": 0}`) == `{"x": "zero"}`
   expect mapped(mapping, `{"a": "0"}`) fails Misfit { reason: `"0" isn't in the table`, .. }
 }
+
+test "split makes the parts that are there" {
+  mapping = `split a on last " " -> x, y`
+  expect mapped(mapping, `{"a": "Mary Ann Evans"}`) == `{"x": "Mary Ann", "y": "Evans"}`
+  expect mapped(mapping, `{"a": "Cher"}`) == `{"x": "Cher"}`
+  expect mapped(mapping, `{"a": null}`) == `{}`
+  expect mapped(mapping, `{"a": 1}`) fails Misfit { reason: "it isn't text", .. }
+}

@@ -1,13 +1,14 @@
 // What a mapping is made of, and the checks that let it run backward.
 import ./field_paths { FieldPath, name_text, path_text }
-import ./values { Scalar }
+import ./splitting { Split }
+import ./values { Scalar, Value }
 
 pub data Piece { line: Int, rule: Rule }
 
 // A source is a field of the customer's, and a target is the name of one of the carrier's.
 pub type Rule = nest(target: Text, List<Piece>) | link(source: FieldPath, Conversion)
 
-pub type Conversion = rename(target: Text) | translate(target: Text, Codes)
+pub type Conversion = rename(target: Text) | translate(target: Text, Codes) | split(Split)
 
 // The carrier's code for each of the customer's, in the order that they were written.
 pub type Codes = Map<Scalar, Scalar>
@@ -26,6 +27,7 @@ pub fn Piece.targets(self) -> List<Text> {
   match @rule {
     :nest(target, _) => [target]
     :link(_, :rename(target) | :translate(target, _)) => [target]
+    :link(_, :split(split)) => split.targets
   }
 }
 
@@ -33,6 +35,7 @@ pub fn Piece.makes(self, name: Str) -> Bool {
   match @rule {
     :nest(target, _) => name == target
     :link(_, :rename(target) | :translate(target, _)) => name == target
+    :link(_, :split(split)) => split.targets.has(name)
   }
 }
 
@@ -41,13 +44,21 @@ pub fn Piece.keyword(self) -> Str {
     :nest(_, _) => "nest"
     :link(_, :rename(_)) => "rename"
     :link(_, :translate(_, _)) => "translate"
+    :link(_, :split(_)) => "split"
+  }
+}
+
+// A piece that takes a value apart treats the customer's null as a missing field.
+pub fn Conversion.counts_as_absent(self, value: read Value?) -> Bool {
+  match self {
+    :rename(_) | :translate(_, _) => value is none
+    :split(_) => value is none | some(:scalar(:null, _))
   }
 }
 
 fn check_block(pieces: [Piece]) fails Clash {
   for index, piece in pieces {
-    if piece.rule is :nest(_, inner) { check_block(inner) }
-
+    check_inside(piece)
     for earlier in pieces[..index] {
       check_targets_differ(piece, earlier)
       check_sources_differ(piece, earlier)
@@ -55,13 +66,25 @@ fn check_block(pieces: [Piece]) fails Clash {
   }
 }
 
-fn check_targets_differ(piece: Piece, earlier: Piece) fails Clash {
-  for target in piece.targets() {
-    if earlier.makes(target) {
-      message = "the carrier's {name_text(target)} is already made on line {earlier.line}"
-      fail Clash { line: piece.line, message }
+fn check_inside(piece: Piece) fails Clash {
+  match piece.rule {
+    :nest(_, pieces) => check_block(pieces)
+    :link(_, :rename(_) | :translate(_, _)) => {}
+    :link(_, :split(split)) => for index, target in split.targets {
+      if split.targets[..index].has(target) { fail made_twice(target, piece, piece) }
     }
   }
+}
+
+fn check_targets_differ(piece: Piece, earlier: Piece) fails Clash {
+  for target in piece.targets() {
+    if earlier.makes(target) { fail made_twice(target, piece, earlier) }
+  }
+}
+
+fn made_twice(target: Str, piece: Piece, earlier: Piece) -> Clash {
+  message = "the carrier's {name_text(target)} is already made on line {earlier.line}"
+  Clash { line: piece.line, message }
 }
 
 fn check_sources_differ(piece: Piece, earlier: Piece) fails Clash {

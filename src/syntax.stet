@@ -3,6 +3,7 @@ import scan { LineIndex, Scanner }
 import ./field_paths { FieldPath, name_bytes }
 import ./mappings { Clash, Codes, Mapping, Piece, Rule }
 import ./reading { max_nesting }
+import ./splitting { Separator, Split }
 import ./values { Scalar }
 
 type Parser { input: Scanner, lines: LineIndex }
@@ -28,7 +29,8 @@ fn Parser.piece(edit self, base: [Text]) -> Piece {
     "rename" => @rename(base)
     "nest" => @nest(base)
     "translate" => @translate(base)
-    else => fail @input.error_at(start, "expected a piece: rename, nest or translate")
+    "split" => @split(base)
+    else => fail @input.error_at(start, "expected a piece: rename, nest, translate or split")
   }
 
   Piece { line: @lines.line_at(start), rule }
@@ -77,6 +79,24 @@ fn Parser.code(edit self) -> Scalar {
   reading.read_scalar(edit @input)
 }
 
+// split SOURCE on [last] "SEPARATOR" -> TARGET, TARGET...
+fn Parser.split(edit self, base: [Text]) -> Rule {
+  source = @path(base)
+  @expect_keyword("on")
+  is_from_end = @input.eat_keyword("last", name_bytes)
+  start = @next_offset()
+  separator = Separator.of(reading.read_text(edit @input))
+    else fail @input.error_at(start, "a separator can't be empty")
+  @input.expect_token("->")
+  var targets: List<Text> = [@target()]
+  while @input.eat_token(",") { targets.push(@target()) }
+  if targets.size < 2 {
+    fail @input.error_at(start, "a split has to make at least two fields")
+  }
+
+  :link(source, :split(Split { separator, is_from_end, targets }))
+}
+
 fn Parser.rest_of_block(edit self, base: [Text]) -> List<Piece> {
   var pieces = List<Piece>()
   while not @input.eat_token("}") {
@@ -108,6 +128,12 @@ fn Parser.name(edit self) -> Text {
   word = @input.eat_word(name_bytes)
   if word.is_empty() { fail @input.error("expected a field's name") }
   word
+}
+
+fn Parser.expect_keyword(edit self, keyword: Str) {
+  if not @input.eat_keyword(keyword, name_bytes) {
+    fail @input.error("expected the word {keyword}")
+  }
 }
 
 fn Parser.next_offset(edit self) -> Size {

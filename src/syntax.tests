@@ -42,3 +42,10 @@ test "a code is any JSON scalar, and the customer's can't repeat" {
   expect problem(`translate a -> b { 1 -> 2, 1 -> 3 }`) == "1:28: this code is already in the table"
   expect problem(`translate a -> b { GB -> 2 }`) == "1:20: expected a JSON value"
 }
+
+test "a split needs a separator and two different fields" {
+  expect problem(`split a -> x, y`) == "1:9: expected the word on"
+  expect problem(`split a on "" -> x, y`) == "1:12: a separator can't be empty"
+  expect problem(`split a on " " -> x`) == "1:12: a split has to make at least two fields"
+  expect problem(`split a on " " -> x, y, x`) == "1: the carrier's x is already made on line 1"
+}
