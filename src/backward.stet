@@ -1,10 +1,12 @@
 // Runs a mapping backward, merging the carrier's edited record into the customer's.
 import json
-import ./field_paths { name_text }
-import ./mappings { Codes, Conversion, Mapping, Piece }
+import ./field_paths { FieldPath, name_text }
+import ./forward { Misfit }
+import ./mappings { Codes, Conversion, Mapping, Matching, Piece }
+import ./parcels { Parcels }
 import ./places { Place }
 import ./splitting { Split }
-import ./values { Fields, Record, Value }
+import ./values { Fields, Record, Scalar, Value }
 import ./writing { one_line, scalar_text }
 
 // The edit at this place can't be carried back.
@@ -13,7 +15,13 @@ pub data Refusal { place: Place, reason: Text }
 // Something for the customer to change.
 pub data Change { place: Place, action: Action }
 
-pub type Action = add(Value) | remove(Value) | replace(was: Value, now: Value)
+pub type Action =
+  | add(Value)
+  | remove(Value)
+  | replace(was: Value, now: Value)
+  | add_parcel(Record)
+  | remove_parcel(Record)
+  | reorder(key_path: FieldPath, keys: List<Scalar>)
 
 pub data Merged { customer: Record, changes: List<Change> }
 
@@ -90,6 +98,9 @@ fn convert_back(
     :rename(target) => edited.get(target)
     :translate(target, codes) => translate_back(codes, was, edited.get(target), place)
     :split(split) => join_parts(split, edited, place)
+    :parcels(matching) => {
+      return merge_list(matching, was, edited.get(matching.target), place, edit changes)
+    }
   }
 
   if now is none and conversion.counts_as_absent(was) { return was }
@@ -143,6 +154,80 @@ fn edited_parts(split: Split, edited: Fields, place: Place) -> List<Text> {
   }
 
   parts
+}
+
+// A list that's absent has no parcels, so that each one that comes or goes with it is reported.
+fn merge_list(
+  matching: Matching,
+  was: Value?,
+  edited: Value?,
+  place: Place,
+  edit changes: List<Change>,
+) -> Value? {
+  original: Value? = if was is some(:scalar(:null, _)) { none } else { was }
+  if original is none and edited is none { return was }
+
+  empty = Value.list([], none)
+  originals = parcels.by_key(original else empty, matching.customer_key) catch e {
+    fail Misfit { place, reason: e.reason }
+  }
+
+  wanted = parcels.by_key(edited else empty, [matching.carrier_key]) catch e {
+    fail Refusal { place, reason: e.reason }
+  }
+
+  if original is none { changes.push(Change { place, action: :add(empty) }) }
+  note_removals(originals, wanted, place, edit changes)
+  items = merge_parcels(matching, originals, wanted, place, edit changes)
+  if is_reordered(originals, wanted) {
+    changes.push(Change { place, action: :reorder(matching.customer_key, wanted.keys()) })
+  }
+
+  if edited is none {
+    changes.push(Change { place, action: :remove(empty) })
+    return none
+  }
+
+  :list(items, if was is some(:list(_, layout)) { layout } else { none })
+}
+
+fn merge_parcels(
+  matching: Matching,
+  originals: Parcels,
+  wanted: Parcels,
+  place: Place,
+  edit changes: List<Change>,
+) -> List<Value> {
+  var items = List<Value>()
+  for key, edited in wanted {
+    var parcel = copy originals.get(key) else Record {}, parcel_changes = List<Change>()
+    at_parcel = place.at_parcel(matching, key)
+    merge_block(matching.pieces, edit parcel, edited.fields, at_parcel, edit parcel_changes)
+    if originals.has(key) {
+      changes.append(parcel_changes)
+    } else {
+      changes.push(Change { place, action: :add_parcel(parcel) })
+    }
+
+    items.push(:record(parcel))
+  }
+
+  items
+}
+
+fn note_removals(originals: Parcels, wanted: Parcels, place: Place, edit changes: List<Change>) {
+  for key, parcel in originals {
+    if not wanted.has(key) {
+      changes.push(Change { place, action: :remove_parcel(parcel) })
+    }
+  }
+}
+
+// Whether the customer has to move parcels, after removing some and adding others at the end.
+fn is_reordered(originals: Parcels, wanted: Parcels) -> Bool {
+  kept = originals.keys().filter(key => wanted.has(key))
+  added = wanted.keys().filter(key => not originals.has(key))
+  kept + added != wanted.keys()
 }
 
 fn difference(was: Value?, now: Value?) -> Action? {

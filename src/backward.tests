@@ -93,3 +93,45 @@ test "parts that wouldn't come back the same are refused" {
   expect merged(`split a on "--" -> city, zip`, `{}`, `{"city": "a-", "zip": "b"}`)
     == refused + `"a---b" would split differently, as "a" + "-b"`
 }
+
+const boxes = `match boxes by id -> parcels by code { rename kg -> weight }`
+const two_boxes = `{"boxes": [{"id":1,"kg":5,"bin":"A"}, { "bin": "B", "id": 2, "kg": 5 }]}`
+
+test "reordered parcels keep their own hidden fields, and a new one has none" {
+  edited = `{"parcels": [{"code": 3}, {"code": 2, "weight": 6}, {"code": 1, "weight": 5}]}`
+  expect merged(boxes, two_boxes, edited)
+    == `{"boxes": [{"id": 3}, { "bin": "B", "id": 2, "kg": 6 }, {"id":1,"kg":5,"bin":"A"}]}`
+  expect report(boxes, two_boxes, edited) == `
+    3 changes for the customer:
+      add to boxes the parcel {"id": 3}
+        for parcels, by match (line 1)
+      change boxes[id=2].kg from 5 to 6
+        for parcels[code=2].weight, by match (line 1) > rename (line 1)
+      reorder boxes by id as 3, 2, 1
+        for parcels, by match (line 1)
+    `
+}
+
+test "a removed parcel is reported with its hidden fields" {
+  expect report(boxes, two_boxes, `{"parcels": [{"code": 2, "weight": 5}]}`) == `
+    1 change for the customer:
+      remove from boxes the parcel {"id": 1, "kg": 5, "bin": "A"}
+        for parcels, by match (line 1)
+    `
+}
+
+test "a whole list can be emptied, removed or added" {
+  expect merged(boxes, two_boxes, `{"parcels": []}`) == `{"boxes": []}`
+  expect merged(boxes, two_boxes, `{}`) == `{}`
+  expect merged(boxes, `{"boxes": null}`, `{"parcels": [{"code": 1}]}`) == `{"boxes": [{"id": 1}]}`
+}
+
+test "parcels that can't be told apart are refused" {
+  refused = "parcels is refused by match (line 1): "
+  expect merged(boxes, two_boxes, `{"parcels": null}`) == refused + "it isn't a list"
+  expect merged(boxes, two_boxes, `{"parcels": [1]}`) == refused + "parcel 1 isn't a record"
+  expect merged(boxes, two_boxes, `{"parcels": [{"code": 1}, {"code": null}]}`)
+    == refused + "parcel 2 needs text or a number as its code"
+  expect merged(boxes, two_boxes, `{"parcels": [{"code": 1}, {"code": 1}]}`)
+    == refused + "two parcels have code 1"
+}

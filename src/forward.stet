@@ -1,6 +1,7 @@
 // Runs a mapping forward, from the customer's record to the carrier's.
 import ./field_paths
-import ./mappings { Codes, Conversion, Mapping, Piece }
+import ./mappings { Codes, Conversion, Mapping, Matching, Piece }
+import ./parcels
 import ./places { Place }
 import ./splitting { Split }
 import ./values { Fields, Record, Scalar, Value }
@@ -45,16 +46,25 @@ fn map_piece(
       found = field_paths.find(customer, source)
       is_absent = conversion.counts_as_absent(found)
       steps.push(Step { place, is_absent })
-      if not is_absent and found is some(value) { convert(conversion, value, edit carrier, place) }
+      if not is_absent and found is some(value) {
+        convert(conversion, value, edit carrier, place, edit steps)
+      }
     }
   }
 }
 
-fn convert(conversion: Conversion, value: Value, edit carrier: Fields, place: Place) {
+fn convert(
+  conversion: Conversion,
+  value: Value,
+  edit carrier: Fields,
+  place: Place,
+  edit steps: List<Step>,
+) {
   match conversion {
     :rename(target) => carrier[target] = value
     :translate(target, codes) => carrier[target] = :scalar(translate(codes, value, place), none)
     :split(split) => add_parts(split, value, edit carrier, place)
+    :parcels(matching) => carrier[matching.target] = map_parcels(matching, value, place, edit steps)
   }
 }
 
@@ -66,4 +76,18 @@ fn translate(codes: Codes, value: Value, place: Place) -> Scalar {
 fn add_parts(split: Split, value: Value, edit carrier: Fields, place: Place) {
   :scalar(:text(text), _) = value else fail Misfit { place, reason: "it isn't text" }
   for index, part in split.cut(text) { carrier[split.targets[index]] = :scalar(:text(part), none) }
+}
+
+fn map_parcels(matching: Matching, list: Value, place: Place, edit steps: List<Step>) -> Value {
+  originals = parcels.by_key(list, matching.customer_key) catch e {
+    fail Misfit { place, reason: e.reason }
+  }
+
+  var items = List<Value>()
+  for key, parcel in originals {
+    fields = map_block(matching.pieces, parcel, place.at_parcel(matching, key), edit steps)
+    items.push(:record(Record { fields }))
+  }
+
+  :list(items, none)
 }

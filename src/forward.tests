@@ -44,3 +44,15 @@ test "split makes the parts that are there" {
   expect mapped(mapping, `{"a": null}`) == `{}`
   expect mapped(mapping, `{"a": 1}`) fails Misfit { reason: "it isn't text", .. }
 }
+
+test "match maps each parcel, if their keys tell them apart" {
+  mapping = `match a by tag.id -> x by code { rename b -> y }`
+  expect mapped(mapping, `{"a": [{"tag": {"id": 1}, "b": 2, "c": 3}, {"tag": {"id": "1"}}]}`)
+    == `{"x": [{"code": 1, "y": 2}, {"code": "1"}]}`
+  expect mapped(mapping, `{"a": []}`) == `{"x": []}`
+  expect mapped(mapping, `{"a": null}`) == `{}`
+  expect mapped(mapping, `{"a": [{"tag": {"id": 1}}, {"tag": {"id": 1}}]}`) fails Misfit {
+    reason: "two parcels have tag.id 1",
+    ..,
+  }
+}

@@ -8,7 +8,14 @@ pub data Piece { line: Int, rule: Rule }
 // A source is a field of the customer's, and a target is the name of one of the carrier's.
 pub type Rule = nest(target: Text, List<Piece>) | link(source: FieldPath, Conversion)
 
-pub type Conversion = rename(target: Text) | translate(target: Text, Codes) | split(Split)
+pub type Conversion =
+  | rename(target: Text)
+  | translate(target: Text, Codes)
+  | split(Split)
+  | parcels(Matching)
+
+// Matches up two lists by key. The pieces map one parcel, and the first of them renames its key.
+pub data Matching { customer_key: FieldPath, target: Text, carrier_key: Text, pieces: List<Piece> }
 
 // The carrier's code for each of the customer's, in the order that they were written.
 pub type Codes = Map<Scalar, Scalar>
@@ -28,6 +35,7 @@ pub fn Piece.targets(self) -> List<Text> {
     :nest(target, _) => [target]
     :link(_, :rename(target) | :translate(target, _)) => [target]
     :link(_, :split(split)) => split.targets
+    :link(_, :parcels(matching)) => [matching.target]
   }
 }
 
@@ -36,6 +44,7 @@ pub fn Piece.makes(self, name: Str) -> Bool {
     :nest(target, _) => name == target
     :link(_, :rename(target) | :translate(target, _)) => name == target
     :link(_, :split(split)) => split.targets.has(name)
+    :link(_, :parcels(matching)) => name == matching.target
   }
 }
 
@@ -45,6 +54,7 @@ pub fn Piece.keyword(self) -> Str {
     :link(_, :rename(_)) => "rename"
     :link(_, :translate(_, _)) => "translate"
     :link(_, :split(_)) => "split"
+    :link(_, :parcels(_)) => "match"
   }
 }
 
@@ -52,7 +62,7 @@ pub fn Piece.keyword(self) -> Str {
 pub fn Conversion.counts_as_absent(self, value: read Value?) -> Bool {
   match self {
     :rename(_) | :translate(_, _) => value is none
-    :split(_) => value is none | some(:scalar(:null, _))
+    :split(_) | :parcels(_) => value is none | some(:scalar(:null, _))
   }
 }
 
@@ -69,6 +79,7 @@ fn check_block(pieces: [Piece]) fails Clash {
 fn check_inside(piece: Piece) fails Clash {
   match piece.rule {
     :nest(_, pieces) => check_block(pieces)
+    :link(_, :parcels(matching)) => check_block(matching.pieces)
     :link(_, :rename(_) | :translate(_, _)) => {}
     :link(_, :split(split)) => for index, target in split.targets {
       if split.targets[..index].has(target) { fail made_twice(target, piece, piece) }

@@ -1,7 +1,8 @@
 // The wording of what the pieces did.
 import ./backward { Change, Refusal }
+import ./field_paths { path_text }
 import ./forward { Misfit, Step }
-import ./writing { one_line }
+import ./writing { one_line, scalar_text }
 
 pub fn step_line(step: Step) -> Text {
   link = if step.is_absent { "is absent, so there's no" } else { "->" }
@@ -26,6 +27,11 @@ fn instruction(change: Change) -> Text {
     :add(value) => "add {field} as {one_line(value)}"
     :remove(value) => "remove {field}, which was {one_line(value)}"
     :replace(was, now) => "change {field} from {one_line(was)} to {one_line(now)}"
+    :add_parcel(parcel) => "add to {field} the parcel {one_line(:record(parcel))}"
+    :remove_parcel(parcel) => "remove from {field} the parcel {one_line(:record(parcel))}"
+    :reorder(key_path, keys) => {
+      "reorder {field} by {path_text(key_path)} as {keys.map(scalar_text).join(", ")}"
+    }
   }
 }
 

@@ -1,7 +1,7 @@
 // Parses the mapping language, which README.md describes.
 import scan { LineIndex, Scanner }
 import ./field_paths { FieldPath, name_bytes }
-import ./mappings { Clash, Codes, Mapping, Piece, Rule }
+import ./mappings { Clash, Codes, Mapping, Matching, Piece, Rule }
 import ./reading { max_nesting }
 import ./splitting { Separator, Split }
 import ./values { Scalar }
@@ -30,7 +30,8 @@ fn Parser.piece(edit self, base: [Text]) -> Piece {
     "nest" => @nest(base)
     "translate" => @translate(base)
     "split" => @split(base)
-    else => fail @input.error_at(start, "expected a piece: rename, nest, translate or split")
+    "match" => @matching(base)
+    else => fail @input.error_at(start, "expected a piece: rename, nest, translate, split or match")
   }
 
   Piece { line: @lines.line_at(start), rule }
@@ -95,6 +96,22 @@ fn Parser.split(edit self, base: [Text]) -> Rule {
   }
 
   :link(source, :split(Split { separator, is_from_end, targets }))
+}
+
+// match SOURCE by KEY -> TARGET by KEY { PIECE... }
+fn Parser.matching(edit self, base: [Text]) -> Rule {
+  line = @lines.line_at(@input.offset())
+  source = @path(base)
+  @expect_keyword("by")
+  customer_key = @path([])
+  @input.expect_token("->")
+  target = @target()
+  @expect_keyword("by")
+  carrier_key = @name()
+  @input.expect_token("\{")
+  key_piece = Piece { line, rule: :link(customer_key, :rename(carrier_key)) }
+  pieces = [key_piece] + @rest_of_block([])
+  :link(source, :parcels(Matching { customer_key, target, carrier_key, pieces }))
 }
 
 fn Parser.rest_of_block(edit self, base: [Text]) -> List<Piece> {

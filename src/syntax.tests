@@ -49,3 +49,10 @@ test "a split needs a separator and two different fields" {
   expect problem(`split a on " " -> x`) == "1:12: a split has to make at least two fields"
   expect problem(`split a on " " -> x, y, x`) == "1: the carrier's x is already made on line 1"
 }
+
+test "a match maps its key itself" {
+  expect problem(`match a -> x {}`) == "1:9: expected the word by"
+  expect problem(`match a by id -> x by code { rename id -> y }`)
+    == "1: the customer's id overlaps id on line 1"
+  expect problem(`match a by id -> x by code { rename a -> x }`) == "none"
+}
