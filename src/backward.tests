@@ -135,3 +135,10 @@ test "parcels that can't be told apart are refused" {
   expect merged(boxes, two_boxes, `{"parcels": [{"code": 1}, {"code": 1}]}`)
     == refused + "two parcels have code 1"
 }
+
+test "a parcel can't lose its hidden fields by moving to another list" {
+  mapping = `match a by id -> x by id {}  match b by id -> y by id {}`
+  edited = each(`{"x": [], "y": [{"id": 1}]}`, `{"y": [{"id": 1}]}`)
+  expect merged(mapping, `{"a": [{"id": 1, "hidden": true}]}`, edited)
+    .starts_with("y is refused by match (line 1): one parcel is removed and another added")
+}

@@ -19,8 +19,14 @@ data Options {
 }
 
 type Command =
-  | forward(mapping: cli.File, original: cli.File)                     // make the carrier's record
-  | backward(mapping: cli.File, original: cli.File, edited: cli.File)  // merge an edited one back
+  | forward(mapping: cli.File, original: cli.File)  // make the carrier's record
+  | backward(mapping: cli.File, original: cli.File, edited: cli.File, Backward)  // merge it back
+
+data Backward {
+  allow_replace: Bool,  // accept an edit that both removes and adds parcels
+}
+
+Backward is cli.Cli { allow_replace as "--allow-replace" }
 
 Options is cli.Cli { quiet as "-q --quiet", command as "COMMAND" }
 
@@ -48,8 +54,8 @@ fn main() -> u8 {
 fn run(options: Options) {
   output = match options.command {
     :forward(mapping, original) => run_forward(load_mapping(mapping), original)
-    :backward(mapping, original, edited) =>
-      run_backward(load_mapping(mapping), original, load_record(edited))
+    :backward(mapping, original, edited, flags) =>
+      run_backward(load_mapping(mapping), original, load_record(edited), flags)
   }
 
   io.with_stdout(add => add(output.record)) catch e {
@@ -73,9 +79,9 @@ fn run_forward(mapping: Mapping, original: cli.File) -> Output {
   Output { record: writing.indented(mapped.carrier), report: mapped.steps.map(reports.step_line) }
 }
 
-fn run_backward(mapping: Mapping, original: cli.File, edited: Record) -> Output {
+fn run_backward(mapping: Mapping, original: cli.File, edited: Record, flags: Backward) -> Output {
   text = load_text(original)
-  correction = shipments.correct(mapping, text, edited) catch e {
+  correction = shipments.correct(mapping, text, edited, flags.allow_replace) catch e {
     fail match e {
       scan.ParseError(error) => syntax_error(original, error)
       Misfit(misfit) => misfit_error(original, misfit)

@@ -74,3 +74,17 @@ test "an original that doesn't fit the mapping is bad input, and not a refusal" 
     expect run_command("backward m.map in.json in.json") == misfit
   })
 }
+
+test "what may be a changed key is refused without --allow-replace" with scenarios {
+  with_tool(() => {
+    write_file("m.map", `match a by id -> x by code {}`)
+    write_file("in.json", `{"a": [{"id": 1, "hidden": true}]}`)
+    write_file("edited.json", `{"x": [{"code": 2}]}`)
+    message =
+      "x is refused by match (line 1): one parcel is removed and another added, so a changed "
+        + "key would lose hidden fields. If they're different parcels, pass --allow-replace"
+    expect run_command("backward m.map in.json edited.json") == failed(1, message)
+    expect run_command("backward m.map in.json edited.json --allow-replace -q")
+      == CommandResult { stdout: `{"a": [{"id": 2}]}` }
+  })
+}

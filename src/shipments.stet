@@ -14,7 +14,12 @@ pub fn convert(mapping: Mapping, original: Str) -> Mapped {
   forward.run(mapping, reading.read_document(original).record)
 }
 
-pub fn correct(mapping: Mapping, original: Str, edited: Record) -> Correction {
+pub fn correct(
+  mapping: Mapping,
+  original: Str,
+  edited: Record,
+  allow_replace: Bool = false,
+) -> Correction {
   // Sending back an unedited record gives the original, byte for byte.
   claim if convert(mapping, original) returns sent and alike_fields(sent.carrier, edited.fields) {
     succeeds and result.text == original and result.changes.is_empty()
@@ -30,6 +35,7 @@ pub fn correct(mapping: Mapping, original: Str, edited: Record) -> Correction {
   }
 
   correction = merge_into_text(mapping, original, edited)
+  if not allow_replace { refuse_replacement(correction.changes) }
 
   // Reading and writing JSON aren't proved, so check the very text that will be printed.
   again = convert(mapping, correction.text) catch e {
@@ -44,6 +50,17 @@ pub fn correct(mapping: Mapping, original: Str, edited: Record) -> Correction {
   }
 
   correction
+}
+
+// A parcel with a new key, or in another list, looks like a removal and an addition. Carrying
+// those back would drop its hidden fields.
+fn refuse_replacement(changes: [Change]) {
+  addition = changes.first_where(change => change.action is :add_parcel(_)) else return
+  if changes.any(change => change.action is :remove_parcel(_)) {
+    reason = "one parcel is removed and another added, so a changed key would lose hidden fields. "
+      + "If they're different parcels, pass --allow-replace"
+    fail Refusal { place: addition.place, reason }
+  }
 }
 
 // An edited value that's within the limit on nesting can be past it in the customer's layout.
