@@ -1,0 +1,189 @@
+import random { Rng }
+import ./reading { read_document }
+import ./reports
+import ./syntax
+
+// A model of one mapping, which writes both layouts by hand.
+const model_mapping = `
+  nest -> consignee { split name on last " " -> given, family }
+  translate speed -> product { "road" -> "STD", "rail" -> "STD", "air" -> "EXP" }
+  match boxes by id -> parcels by code { rename kg -> weight }
+  `
+
+type Small = Int where 0 <= it <= 3
+type Speed = road | rail | air
+type Family = lee | ray
+data Carton { id: Small, kg: Small, bin: Small? }
+data Shipment { family: Family, speed: Speed, cartons: List<Carton> }
+
+fn Shipment.without_repeats(self) -> Shipment {
+  Shipment { ..self, cartons: Map.of(@cartons, carton => (carton.id, carton)).values() }
+}
+
+fn Shipment.carton(self, id: Small) -> Carton? { @cartons.first_where(carton => carton.id == id) }
+
+fn Shipment.product(self) -> Str {
+  if @speed == :air { "EXP" } else { "STD" }
+}
+
+fn Carton.json(self) -> Text {
+  hidden = if @bin is some(bin) { ", \"bin\": {bin}" } else { "" }
+  "\{\"id\": {@id}, \"kg\": {@kg}{hidden}}"
+}
+
+fn Shipment.customer_json(self) -> Text {
+  boxes = @cartons.map(carton => carton.json()).join(", ")
+  "\{\"name\":\"jo ann {@family}\", \"fee\": 1.50, \"speed\":\"{@speed}\", \"boxes\": [{boxes}]}\n"
+}
+
+fn Shipment.carrier_json(self) -> Text {
+  parcels = @cartons.map(carton => "\{\"code\": {carton.id}, \"weight\": {carton.kg}}").join(", ")
+  consignee = "\{\"given\": \"jo ann\", \"family\": \"{@family}\"}"
+  "\{\"consignee\": {consignee}, \"product\": \"{@product()}\", \"parcels\": [{parcels}]}"
+}
+
+fn model_merge(was: Shipment, edited: Shipment) -> Shipment {
+  speed = if was.product() == edited.product() {
+    was.speed
+  } else if edited.speed == :air {
+    Speed.air
+  } else {
+    Speed.road
+  }
+
+  cartons = edited.cartons.map(carton => Carton { ..carton, bin: was.carton(carton.id)?.bin })
+  Shipment { family: edited.family, speed, cartons }
+}
+
+fn model_report(was: Shipment, now: Shipment) -> List<Text> {
+  var lines = List<Text>()
+  if was.family != now.family {
+    lines.push("change name from \"jo ann {was.family}\" to \"jo ann {now.family}\"")
+    lines.push("for consignee.given + consignee.family, by nest (line 1) > split (line 1)")
+  }
+
+  if was.speed != now.speed {
+    lines.push("change speed from \"{was.speed}\" to \"{now.speed}\"")
+    lines.push("for product, by translate (line 2)")
+  }
+
+  by_match = "for parcels, by match (line 3)"
+  var order = List<Small>()
+  for carton in was.cartons {
+    if now.carton(carton.id) is none {
+      lines += ["remove from boxes the parcel {carton.json()}", by_match]
+    } else {
+      order.push(carton.id)
+    }
+  }
+
+  for carton in now.cartons {
+    before = was.carton(carton.id) else {
+      lines += ["add to boxes the parcel {carton.json()}", by_match]
+      order.push(carton.id)
+      continue
+    }
+
+    if before.kg != carton.kg {
+      lines.push("change boxes[id={carton.id}].kg from {before.kg} to {carton.kg}")
+      lines.push("for parcels[code={carton.id}].weight, by match (line 3) > rename (line 3)")
+    }
+  }
+
+  ids = now.cartons.map(carton => carton.id)
+  if order != ids {
+    lines += ["reorder boxes by id as {ids.map(id => "{id}").join(", ")}", by_match]
+  }
+
+  lines
+}
+
+test "both directions and the report match the model" (first: Shipment, second: Shipment) {
+  (was, edited) = (first.without_repeats(), second.without_repeats())
+  mapping = syntax.parse(model_mapping)
+  sent = Record { fields: convert(mapping, was.customer_json()).carrier }
+  expect writing.one_line(:record(sent)) == was.carrier_json()
+
+  now = model_merge(was, edited)
+  record = read_document(edited.carrier_json()).record
+  correction = correct(mapping, was.customer_json(), record, allow_replace: true)
+  expect correction.text == now.customer_json()
+  expect reports.change_lines(correction.changes)[1..].map(line => copy line.trim())
+    == model_report(was, now)
+}
+
+// The outline of a random mapping, from which its text and records that fit it are made.
+type Shape = rename | translate | split | nest(List<Shape>) | parcels(List<Shape>)
+
+fn any_shapes(edit rng: Rng, depth: Int) -> List<Shape> {
+  List.filled_by(1 + rng.below(3), _ => match rng.below(if depth == 0 { 3 } else { 6 }) {
+    0 => Shape.rename
+    1 => Shape.translate
+    2 => Shape.split
+    3 => Shape.nest(any_shapes(edit rng, depth - 1))
+    else => Shape.parcels(any_shapes(edit rng, depth - 1))
+  })
+}
+
+fn mapping_text(shapes: [Shape]) -> Text {
+  var text = ""
+  for n, shape in shapes {
+    text.add(match shape {
+      :rename => "rename a{n} -> x{n}\n"
+      :translate => "translate a{n} -> x{n} \{ 1 -> true, 2 -> true, null -> 0 }\n"
+      :split => "split a{n} on {if n == 0 { "last" } else { "" }} \"--\" -> x{n}, y{n}, z{n}\n"
+      :nest(inner) => "nest a{n} -> x{n} \{ {mapping_text(inner)} }\n"
+      :parcels(inner) => "match a{n} by id -> x{n} by code \{ {mapping_text(inner)} }\n"
+    })
+  }
+
+  text
+}
+
+fn any_record(edit rng: Rng, shapes: [Shape], id: Int) -> Text {
+  var fields: List<Text> = ["\"id\":{id}", "\"hidden\" : {rng.below(1000)}"]
+  for n, shape in shapes {
+    match rng.below(6) {
+      0 => {}
+      1 => fields.push("\"a{n}\": null")
+      else => fields.push("\"a{n}\": {any_value(edit rng, shape)}")
+    }
+  }
+
+  rng.shuffle(edit fields)
+  "\{{fields.join([",", ",\n  "][rng.below(2)])}}"
+}
+
+fn any_value(edit rng: Rng, shape: Shape) -> Text {
+  match shape {
+    :rename => ["1", "1.0", `"\u00e9"`, `"é"`, `[ {"b":1,"c":2} ]`, `[{"c":2,"b":1}]`][rng.below(6)]
+    :translate => "{1 + rng.below(2)}"
+    :split => [`""`, `"b"`, `"b---c"`, `"b--\u0063--d--e"`, `"-------"`][rng.below(5)]
+    :nest(inner) => any_record(edit rng, inner, 0)
+    :parcels(inner) => {
+      var ids = [1, 2, 3]
+      rng.shuffle(edit ids)
+      count = rng.below(4)
+      "[{ids[..count].map(id => any_record(edit rng, inner, id)).join(" ,")}]"
+    }
+  }
+}
+
+// This calls the merge itself, since `correct` doesn't need it for an unedited record.
+test "under any mapping, a piece whose fields aren't edited changes nothing" (seed: u64) {
+  var rng = random.new(seed)
+  shapes = any_shapes(edit rng, 3)
+  (mapping, original) = (syntax.parse(mapping_text(shapes)), any_record(edit rng, shapes, 0))
+  sent = read_document(writing.indented(convert(mapping, original).carrier)).record
+  expect merge_into_text(mapping, original, sent) == Correction { text: original, changes: [] }
+}
+
+test "under any mapping, a record that forward can make is accepted as an edit" (seed: u64) {
+  var rng = random.new(seed)
+  shapes = any_shapes(edit rng, 3)
+  (mapping, original) = (syntax.parse(mapping_text(shapes)), any_record(edit rng, shapes, 0))
+  edited = Record { fields: convert(mapping, any_record(edit rng, shapes, 0)).carrier }
+  correction = correct(mapping, original, edited, allow_replace: true)
+  expect are_same_fields(convert(mapping, correction.text).carrier, edited.fields)
+  expect correction.changes.is_empty() == (correction.text == original)
+}
