@@ -1,0 +1,37 @@
+#!/bin/sh
+# Runs the README's example through the built program, $PROGRAM.
+set -eu
+cp "$(dirname "$0")"/../examples/* .
+
+"$PROGRAM" forward -q acme.map order.json > carrier.json
+"$PROGRAM" backward -q acme.map order.json carrier.json > same.json
+cmp order.json same.json
+
+"$PROGRAM" backward acme.map order.json corrected.json > printed 2>&1
+diff - printed <<'END'
+{
+  "order_no": "A-1042",
+  "speed": "economy",
+  "cost_center": 7710,
+  "ship_to": { "contact": "Ann Lee", "town": "Leeds, LS1 4AP", "door_code": "4471" },
+  "boxes": [
+    { "box_id": "B2", "kg": 4.10, "shelf": "C2", "gift": true },
+    { "box_id": "B1", "kg": 2.50, "shelf": "A7" }
+  ]
+}
+3 changes for the customer:
+  change ship_to.town from "Leeds" to "Leeds, LS1 4AP"
+    for consignee.city + consignee.postcode, by nest (line 4) > split (line 6)
+  change boxes[box_id="B2"].kg from 410 to 4.10
+    for parcels[barcode="B2"].weight, by match (line 8) > rename (line 9)
+  reorder boxes by box_id as "B2", "B1"
+    for parcels, by match (line 8)
+END
+
+sed s/STD/SEA/ carrier.json > bad.json
+code=0
+"$PROGRAM" backward acme.map order.json bad.json > printed 2>&1 || code=$?
+test "$code" = 1
+diff - printed <<'END'
+shipmap: product is refused by translate (line 3): "SEA" isn't one of the table's codes ["STD", "EXP"]
+END
