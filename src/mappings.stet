@@ -1,5 +1,5 @@
 // What a mapping is made of, and the checks that let it run backward.
-import ./field_paths { FieldPath, name_text, path_text }
+import ./field_paths { FieldPath, apart, name_text, path_text }
 import ./splitting { Split }
 import ./values { Scalar, Value }
 
@@ -16,11 +16,16 @@ pub type Conversion =
 
 // Matches up two lists by key. The pieces map one parcel, and the first of them renames its key.
 pub data Matching { customer_key: FieldPath, target: Text, carrier_key: Text, pieces: List<Piece> }
+  where pieces.size > 0
+    and pieces[0].rule is :link(source, :rename(name))
+    and source == customer_key
+    and name == carrier_key
 
 // The carrier's code for each of the customer's, in the order that they were written.
 pub type Codes = Map<Scalar, Scalar>
 
 pub type Mapping { pub readonly pieces: List<Piece> }
+  claim is_reversible(@pieces)
 
 // Two pieces use the same field, so that an edit through one would show up in the other.
 pub data Clash { line: Int, message: Text }
@@ -66,7 +71,45 @@ pub fn Conversion.counts_as_absent(self, value: read Value?) -> Bool {
   }
 }
 
+// Whether the piece, or one nested in it, maps this field. A parcel's fields don't count.
+pub spec fn has_source(piece: Piece, path: [Text]) -> Bool {
+  match piece.rule {
+    :nest(_, pieces) => any inner in pieces { has_source(inner, path) }
+    :link(source, _) => source == path
+  }
+}
+
+// Whether the piece maps neither this field, nor one inside it or around it.
+pub spec fn ignores(piece: Piece, path: [Text]) -> Bool {
+  every source: List<Text> {
+    if has_source(piece, source) { apart(source, path) }
+  }
+}
+
+pub spec fn are_independent(a: Piece, b: Piece) -> Bool {
+  every source: List<Text> {
+    if has_source(a, source) { ignores(b, source) }
+  }
+}
+
+// No two pieces share any of the customer's data, at any depth.
+pub spec fn is_reversible(pieces: [Piece]) -> Bool {
+  (every piece in pieces { is_reversible_inside(piece) }) and every j in 0..pieces.size {
+    every i in 0..j { are_independent(pieces[j], pieces[i]) }
+  }
+}
+
+pub spec fn is_reversible_inside(piece: Piece) -> Bool {
+  match piece.rule {
+    :nest(_, pieces) => is_reversible(pieces)
+    :link(_, :parcels(matching)) => is_reversible(matching.pieces)
+    :link(_, :rename(_) | :translate(_, _) | :split(_)) => true
+  }
+}
+
 fn check_block(pieces: [Piece]) fails Clash {
+  claim if succeeds { is_reversible(pieces) }
+
   for index, piece in pieces {
     check_inside(piece)
     for earlier in pieces[..index] {
@@ -77,6 +120,8 @@ fn check_block(pieces: [Piece]) fails Clash {
 }
 
 fn check_inside(piece: Piece) fails Clash {
+  claim if succeeds { is_reversible_inside(piece) }
+
   match piece.rule {
     :nest(_, pieces) => check_block(pieces)
     :link(_, :parcels(matching)) => check_block(matching.pieces)
@@ -99,6 +144,8 @@ fn made_twice(target: Str, piece: Piece, earlier: Piece) -> Clash {
 }
 
 fn check_sources_differ(piece: Piece, earlier: Piece) fails Clash {
+  claim if succeeds { are_independent(piece, earlier) }
+
   match piece.rule {
     :nest(_, pieces) => for inner in pieces { check_sources_differ(inner, earlier) }
     :link(source, _) => check_unused(source, piece.line, earlier)
@@ -106,6 +153,8 @@ fn check_sources_differ(piece: Piece, earlier: Piece) fails Clash {
 }
 
 fn check_unused(source: FieldPath, line: Int, earlier: Piece) fails Clash {
+  claim if succeeds { ignores(earlier, source) }
+
   match earlier.rule {
     :nest(_, pieces) => for inner in pieces { check_unused(source, line, inner) }
     :link(used, _) => if field_paths.overlap(used, source) {
