@@ -1,10 +1,11 @@
 // Runs a mapping forward, from the customer's record to the carrier's.
 import ./field_paths
 import ./mappings { Codes, Conversion, Mapping, Matching, Piece }
+import ./meaning { converts_to, lists_match, maps_to, parcels_match, shows }
 import ./parcels
 import ./places { Place }
 import ./splitting { Split }
-import ./values { Fields, Record, Scalar, Value }
+import ./values { Fields, Record, Scalar, Value, alike, alike_fields }
 import ./writing { one_line }
 
 // The customer's record doesn't suit the piece at this place.
@@ -16,56 +17,79 @@ pub data Step { place: Place, is_absent: Bool }
 pub data Mapped { carrier: Fields, steps: List<Step> }
 
 pub fn run(mapping: Mapping, customer: Record) -> Mapped {
+  claim every wanted: Fields {
+    if maps_to(mapping.pieces, customer, wanted) {
+      succeeds and alike_fields(result.carrier, wanted)
+    }
+  }
+
   var steps = List<Step>()
   carrier = map_block(mapping.pieces, customer, Place {}, edit steps)
   Mapped { carrier, steps }
 }
 
 fn map_block(pieces: [Piece], customer: Record, place: Place, edit steps: List<Step>) -> Fields {
+  claim every wanted: Fields {
+    if maps_to(pieces, customer, wanted) { succeeds and alike_fields(result, wanted) }
+  }
+
   var carrier: Fields = Map()
-  for piece in pieces {
-    map_piece(piece, customer, edit carrier, place.through(piece), edit steps)
+  for index, piece in pieces {
+    invariant every wanted: Fields {
+      if maps_to(pieces, customer, wanted) { is_share(carrier, pieces[..index], wanted) }
+    }
+
+    add_all(edit carrier, map_piece(piece, customer, place.through(piece), edit steps))
   }
 
   carrier
 }
 
-fn map_piece(
-  piece: Piece,
-  customer: Record,
-  edit carrier: Fields,
-  place: Place,
-  edit steps: List<Step>,
-) {
+// Whether `share` is just the part of `whole` that these pieces make.
+spec fn is_share(share: Fields, pieces: [Piece], whole: Fields) -> Bool {
+  (every name, a in share { whole.get(name) is some(b) and alike(a, b) })
+    and every name, _ in whole {
+      every piece in pieces {
+        if piece.makes(name) { share.has(name) }
+      }
+    }
+}
+
+fn add_all(edit fields: Fields, more: Fields) {
+  claim every name: Text {
+    identical(fields.get(name), more.get(name) else (old fields).get(name))
+  }
+
+  for name, value in more { fields[name] = value }
+}
+
+fn map_piece(piece: Piece, customer: Record, place: Place, edit steps: List<Step>) -> Fields {
+  claim every wanted: Fields {
+    if shows(piece, customer, wanted) { succeeds and is_share(result, [piece], wanted) }
+  }
+
+  var made: Fields = Map()
   match piece.rule {
     :nest(target, pieces) => {
       fields = map_block(pieces, customer, place, edit steps)
-      if not fields.is_empty() { carrier[target] = :record(Record { fields }) }
+      if not fields.is_empty() { made[target] = :record(Record { fields }) }
     }
     :link(source, conversion) => {
       found = field_paths.find(customer, source)
       is_absent = conversion.counts_as_absent(found)
       steps.push(Step { place, is_absent })
       if not is_absent and found is some(value) {
-        convert(conversion, value, edit carrier, place, edit steps)
+        match conversion {
+          :rename(target) => made[target] = value
+          :translate(target, codes) => made[target] = :scalar(translate(codes, value, place), none)
+          :split(split) => made = split_parts(split, value, place)
+          :parcels(list) => made[list.target] = map_parcels(list, value, place, edit steps)
+        }
       }
     }
   }
-}
 
-fn convert(
-  conversion: Conversion,
-  value: Value,
-  edit carrier: Fields,
-  place: Place,
-  edit steps: List<Step>,
-) {
-  match conversion {
-    :rename(target) => carrier[target] = value
-    :translate(target, codes) => carrier[target] = :scalar(translate(codes, value, place), none)
-    :split(split) => add_parts(split, value, edit carrier, place)
-    :parcels(matching) => carrier[matching.target] = map_parcels(matching, value, place, edit steps)
-  }
+  made
 }
 
 fn translate(codes: Codes, value: Value, place: Place) -> Scalar {
@@ -73,18 +97,44 @@ fn translate(codes: Codes, value: Value, place: Place) -> Scalar {
   fail Misfit { place, reason: "{one_line(value)} isn't in the table" }
 }
 
-fn add_parts(split: Split, value: Value, edit carrier: Fields, place: Place) {
+fn split_parts(split: Split, value: Value, place: Place) -> Fields {
   :scalar(:text(text), _) = value else fail Misfit { place, reason: "it isn't text" }
-  for index, part in split.cut(text) { carrier[split.targets[index]] = :scalar(:text(part), none) }
+  var fields: Fields = Map()
+  parts = split.cut(text)
+  for index, part in parts {
+    invariant every i in 0..index { fields.has(split.targets[i]) }
+    invariant every name, held in fields {
+      any i in 0..index {
+        name == split.targets[i] and identical(held, :scalar(:text(parts[i]), none))
+      }
+    }
+
+    fields[split.targets[index]] = :scalar(:text(part), none)
+  }
+
+  fields
 }
 
 fn map_parcels(matching: Matching, list: Value, place: Place, edit steps: List<Step>) -> Value {
+  claim every wanted: Value {
+    if lists_match(matching, list, wanted) { succeeds and alike(result, wanted) }
+  }
+
   originals = parcels.by_key(list, matching.customer_key) catch e {
     fail Misfit { place, reason: e.reason }
   }
 
   var items = List<Value>()
-  for key, parcel in originals {
+  for index in 0..originals.size {
+    invariant items.size == index
+    invariant every wanted: Value {
+      if lists_match(matching, list, wanted) and wanted is :list(all, _) {
+        every i in 0..index { alike(items[i], all[i]) }
+      }
+    }
+
+    key = originals.key_at(index)
+    parcel = originals.value_at(index)
     fields = map_block(matching.pieces, parcel, place.at_parcel(matching, key), edit steps)
     items.push(:record(Record { fields }))
   }
