@@ -2,8 +2,13 @@
 import json
 import ./field_paths { FieldPath, name_text }
 import ./forward { Misfit }
-import ./mappings { Codes, Conversion, Mapping, Matching, Piece }
-import ./parcels { Parcels }
+import ./mappings {
+  Codes, Conversion, Mapping, Matching, Piece, is_reversible, is_reversible_inside,
+}
+import ./meaning {
+  converts_to, has_parts, have_same_hidden, lists_match, maps_to, parcels_match, shows,
+}
+import ./parcels { Parcels, key_in }
 import ./places { Place }
 import ./splitting { Split }
 import ./values { Fields, Record, Scalar, Value }
@@ -26,9 +31,18 @@ pub type Action =
 pub data Merged { customer: Record, changes: List<Change> }
 
 pub fn run(mapping: Mapping, take customer: Record, edited: Fields) -> Merged {
+  claim if succeeds { maps_to(mapping.pieces, result.customer, edited) }
+
   var changes = List<Change>()
   merge_block(mapping.pieces, edit customer, edited, Place {}, edit changes)
   Merged { customer, changes }
+}
+
+// An accepted correction, mapped forward again, gives exactly the corrected record.
+pub proof fn correction_maps_forward(mapping: Mapping, customer: Record, edited: Fields) {
+  claim if run(mapping, customer, edited) returns merged {
+    values.alike_fields(forward.run(mapping, merged.customer).carrier, edited)
+  }
 }
 
 fn merge_block(
@@ -38,14 +52,25 @@ fn merge_block(
   place: Place,
   edit changes: List<Change>,
 ) {
+  proved require is_reversible(pieces)
+  claim if succeeds { maps_to(pieces, customer, edited) }
+  claim if succeeds { have_same_hidden(pieces, old customer, customer) }
+
   for name, _ in edited {
     if not pieces.any(piece => piece.makes(name)) {
       fail Refusal { place: place.at_carrier_field(name), reason: "no piece makes this field" }
     }
   }
 
-  for piece in pieces {
+  for index, piece in pieces {
+    invariant every i in 0..index { shows(pieces[i], customer, edited) }
+    invariant have_same_hidden(pieces[..index], old customer, customer)
+
+    spec before = customer
     merge_piece(piece, edit customer, edited, place, edit changes)
+    prove every i in 0..index { shows(pieces[i], customer, edited) } by {
+      meaning.shows_the_same(pieces[i], before, customer, edited)
+    }
   }
 }
 
@@ -56,6 +81,10 @@ fn merge_piece(
   outer: Place,
   edit changes: List<Change>,
 ) {
+  proved require is_reversible_inside(piece)
+  claim if succeeds { shows(piece, customer, edited) }
+  claim if succeeds { have_same_hidden([piece], old customer, customer) }
+
   place = outer.through(piece)
   match piece.rule {
     :nest(target, pieces) => {
@@ -94,6 +123,9 @@ fn convert_back(
   place: Place,
   edit changes: List<Change>,
 ) -> Value? {
+  proved require if conversion is :parcels(matching) { is_reversible(matching.pieces) }
+  claim if succeeds { converts_to(conversion, result, edited) }
+
   now: Value? = match conversion {
     :rename(target) => edited.get(target)
     :translate(target, codes) => translate_back(codes, was, edited.get(target), place)
@@ -101,6 +133,10 @@ fn convert_back(
     :parcels(matching) => {
       return merge_list(matching, was, edited.get(matching.target), place, edit changes)
     }
+  }
+
+  if now is some(value) {
+    proof values.alike_itself(value)
   }
 
   if now is none and conversion.counts_as_absent(was) { return was }
@@ -140,8 +176,16 @@ fn join_parts(split: Split, edited: Fields, place: Place) -> Value? {
 }
 
 fn edited_parts(split: Split, edited: Fields, place: Place) -> List<Text> {
+  claim if succeeds { has_parts(split, result, edited) }
+
   var parts = List<Text>()
   for index, target in split.targets {
+    invariant parts.size <= index
+    invariant every i in parts.size..index { not edited.has(split.targets[i]) }
+    invariant every i, text in parts {
+      edited.get(split.targets[i]) is some(:scalar(:text(held), _)) and held == text
+    }
+
     value = edited.get(target) else continue
     :scalar(:text(part), _) = value
       else fail Refusal { place, reason: "{name_text(target)} has to be text" }
@@ -164,6 +208,9 @@ fn merge_list(
   place: Place,
   edit changes: List<Change>,
 ) -> Value? {
+  proved require is_reversible(matching.pieces)
+  claim if succeeds { lists_match(matching, result, edited) }
+
   original: Value? = if was is some(:scalar(:null, _)) { none } else { was }
   if original is none and edited is none { return was }
 
@@ -179,6 +226,15 @@ fn merge_list(
   if original is none { changes.push(Change { place, action: :add(empty) }) }
   note_removals(originals, wanted, place, edit changes)
   items = merge_parcels(matching, originals, wanted, place, edit changes)
+  prove every i, item in items { key_in(item, matching.customer_key) == wanted.key_at(i) } by {
+    meaning.keys_match(matching, item, :record(wanted.value_at(i)))
+  }
+
+  prove parcels.are_keyed(items, matching.customer_key)
+  prove if edited is some(:list(all, _)) {
+    every i, item in items { parcels_match(matching, item, all[i]) }
+  }
+
   if is_reordered(originals, wanted) {
     changes.push(Change { place, action: :reorder(matching.customer_key, wanted.keys()) })
   }
@@ -198,8 +254,19 @@ fn merge_parcels(
   place: Place,
   edit changes: List<Change>,
 ) -> List<Value> {
+  proved require is_reversible(matching.pieces)
+  claim if succeeds {
+    result.size == wanted.size
+      and every i, item in result { parcels_match(matching, item, :record(wanted.value_at(i))) }
+  }
+
   var items = List<Value>()
-  for key, edited in wanted {
+  for index in 0..wanted.size {
+    invariant items.size == index
+    invariant every i, item in items { parcels_match(matching, item, :record(wanted.value_at(i))) }
+
+    key = wanted.key_at(index)
+    edited = wanted.value_at(index)
     var parcel = copy originals.get(key) else Record {}, parcel_changes = List<Change>()
     at_parcel = place.at_parcel(matching, key)
     merge_block(matching.pieces, edit parcel, edited.fields, at_parcel, edit parcel_changes)

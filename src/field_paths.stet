@@ -21,6 +21,13 @@ pub spec fn apart(a: [Text], b: [Text]) -> Bool {
   a.size > 0 and b.size > 0 and (a[0] != b[0] or apart(a[1..], b[1..]))
 }
 
+pub proof fn apart_both_ways(a: [Text], b: [Text]) {
+  about apart(a, b)
+  claim apart(a, b) == apart(b, a)
+
+  if a.size > 0 and b.size > 0 { apart_both_ways(a[1..], b[1..]) }
+}
+
 pub fn overlap(a: [Text], b: [Text]) -> Bool {
   claim result == not apart(a, b)
 

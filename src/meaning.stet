@@ -2,7 +2,7 @@
 // forward finds whatever a record `maps_to`. Together those are the round trip.
 import ./field_paths { value_at }
 import ./mappings { Conversion, Matching, Piece, are_independent, has_source, ignores }
-import ./parcels { are_keyed }
+import ./parcels { are_keyed, key_in }
 import ./splitting { Split }
 import ./values { Fields, Record, Value, alike }
 
@@ -79,6 +79,13 @@ pub spec fn look_the_same(piece: Piece, a: Record, b: Record) -> Bool {
   }
 }
 
+// Whether two of the customer's records are the same in every field that the pieces ignore.
+pub spec fn have_same_hidden(pieces: [Piece], a: Record, b: Record) -> Bool {
+  every path: List<Text> {
+    if pieces.all(piece => ignores(piece, path)) { identical(value_at(a, path), value_at(b, path)) }
+  }
+}
+
 pub proof fn shows_the_same(piece: Piece, a: Record, b: Record, carrier: Fields) {
   require look_the_same(piece, a, b), shows(piece, a, carrier)
   claim shows(piece, b, carrier)
@@ -88,5 +95,14 @@ pub proof fn shows_the_same(piece: Piece, a: Record, b: Record, carrier: Fields)
     prove every inner in pieces { shows(inner, b, fields) } by {
       shows_the_same(inner, a, b, fields)
     }
+  }
+}
+
+pub proof fn keys_match(matching: Matching, customer: Value, carrier: Value) {
+  require parcels_match(matching, customer, carrier)
+  claim key_in(customer, matching.customer_key) == key_in(carrier, [matching.carrier_key])
+
+  if customer is :record(a) and carrier is :record(b) {
+    prove shows(matching.pieces[0], a, b.fields)
   }
 }

@@ -39,6 +39,18 @@ pub spec fn alike_fields(a: Fields, b: Fields) -> Bool {
     and every name, x in a { b.get(name) is some(y) and alike(x, y) }
 }
 
+pub proof fn alike_itself(value: Value) {
+  claim alike(value, value)
+
+  match value {
+    :scalar(_, _) => {}
+    :list(items, _) => prove every item in items { alike(item, item) } by { alike_itself(item) }
+    :record(record) => prove every _, field in record.fields { alike(field, field) } by {
+      alike_itself(field)
+    }
+  }
+}
+
 pub fn is_same(a: Value, b: Value) -> Bool {
   claim result == alike(a, b)
 
