@@ -2,12 +2,11 @@
 import json
 import ./field_paths { FieldPath, name_text }
 import ./forward { Misfit }
+import ./hidden { have_same_hidden, keeps_hidden, lists_keep_hidden, parcels_keep_hidden }
 import ./mappings {
   Codes, Conversion, Mapping, Matching, Piece, is_reversible, is_reversible_inside,
 }
-import ./meaning {
-  converts_to, has_parts, have_same_hidden, lists_match, maps_to, parcels_match, shows,
-}
+import ./meaning { converts_to, has_parts, lists_match, maps_to, parcels_match, shows }
 import ./parcels { Parcels, key_in }
 import ./places { Place }
 import ./splitting { Split }
@@ -31,6 +30,8 @@ pub type Action =
 pub data Merged { customer: Record, changes: List<Change> }
 
 pub fn run(mapping: Mapping, take customer: Record, edited: Fields) -> Merged {
+  // No hidden field is lost or changed, and reordered parcels keep their own.
+  claim if succeeds { keeps_hidden(mapping.pieces, old customer, result.customer) }
   claim if succeeds { maps_to(mapping.pieces, result.customer, edited) }
 
   var changes = List<Change>()
@@ -54,7 +55,7 @@ fn merge_block(
 ) {
   proved require is_reversible(pieces)
   claim if succeeds { maps_to(pieces, customer, edited) }
-  claim if succeeds { have_same_hidden(pieces, old customer, customer) }
+  claim if succeeds { keeps_hidden(pieces, old customer, customer) }
 
   for name, _ in edited {
     if not pieces.any(piece => piece.makes(name)) {
@@ -65,12 +66,19 @@ fn merge_block(
   for index, piece in pieces {
     invariant every i in 0..index { shows(pieces[i], customer, edited) }
     invariant have_same_hidden(pieces[..index], old customer, customer)
+    invariant every i in 0..index { lists_keep_hidden(pieces[i], old customer, customer) }
 
     spec before = customer
     merge_piece(piece, edit customer, edited, place, edit changes)
     prove every i in 0..index { shows(pieces[i], customer, edited) } by {
       meaning.shows_the_same(pieces[i], before, customer, edited)
     }
+
+    prove every i in 0..index { lists_keep_hidden(pieces[i], old customer, customer) } by {
+      hidden.lists_still_keep_hidden(pieces[i], old customer, before, old customer, customer)
+    }
+
+    proof hidden.lists_still_keep_hidden(piece, before, customer, old customer, customer)
   }
 }
 
@@ -84,6 +92,7 @@ fn merge_piece(
   proved require is_reversible_inside(piece)
   claim if succeeds { shows(piece, customer, edited) }
   claim if succeeds { have_same_hidden([piece], old customer, customer) }
+  claim if succeeds { lists_keep_hidden(piece, old customer, customer) }
 
   place = outer.through(piece)
   match piece.rule {
@@ -125,6 +134,7 @@ fn convert_back(
 ) -> Value? {
   proved require if conversion is :parcels(matching) { is_reversible(matching.pieces) }
   claim if succeeds { converts_to(conversion, result, edited) }
+  claim if succeeds and conversion is :parcels(list) { parcels_keep_hidden(list, was, result) }
 
   now: Value? = match conversion {
     :rename(target) => edited.get(target)
@@ -210,6 +220,7 @@ fn merge_list(
 ) -> Value? {
   proved require is_reversible(matching.pieces)
   claim if succeeds { lists_match(matching, result, edited) }
+  claim if succeeds { parcels_keep_hidden(matching, was, result) }
 
   original: Value? = if was is some(:scalar(:null, _)) { none } else { was }
   if original is none and edited is none { return was }
@@ -235,6 +246,13 @@ fn merge_list(
     every i, item in items { parcels_match(matching, item, all[i]) }
   }
 
+  prove every i, item in items {
+    identical(
+      hidden.original_of(item, was, matching.customer_key),
+      originals.get(wanted.key_at(i)) else Record {},
+    )
+  }
+
   if is_reordered(originals, wanted) {
     changes.push(Change { place, action: :reorder(matching.customer_key, wanted.keys()) })
   }
@@ -247,6 +265,18 @@ fn merge_list(
   :list(items, if was is some(:list(_, layout)) { layout } else { none })
 }
 
+spec fn is_merged(
+  matching: Matching,
+  originals: Parcels,
+  key: Scalar,
+  edited: Record,
+  item: Value,
+) -> Bool {
+  parcels_match(matching, item, :record(edited))
+    and item is :record(parcel)
+    and keeps_hidden(matching.pieces, originals.get(key) else Record {}, parcel)
+}
+
 fn merge_parcels(
   matching: Matching,
   originals: Parcels,
@@ -256,14 +286,17 @@ fn merge_parcels(
 ) -> List<Value> {
   proved require is_reversible(matching.pieces)
   claim if succeeds {
-    result.size == wanted.size
-      and every i, item in result { parcels_match(matching, item, :record(wanted.value_at(i))) }
+    result.size == wanted.size and every i, item in result {
+      is_merged(matching, originals, wanted.key_at(i), wanted.value_at(i), item)
+    }
   }
 
   var items = List<Value>()
   for index in 0..wanted.size {
     invariant items.size == index
-    invariant every i, item in items { parcels_match(matching, item, :record(wanted.value_at(i))) }
+    invariant every i, item in items {
+      is_merged(matching, originals, wanted.key_at(i), wanted.value_at(i), item)
+    }
 
     key = wanted.key_at(index)
     edited = wanted.value_at(index)

@@ -79,13 +79,6 @@ pub spec fn look_the_same(piece: Piece, a: Record, b: Record) -> Bool {
   }
 }
 
-// Whether two of the customer's records are the same in every field that the pieces ignore.
-pub spec fn have_same_hidden(pieces: [Piece], a: Record, b: Record) -> Bool {
-  every path: List<Text> {
-    if pieces.all(piece => ignores(piece, path)) { identical(value_at(a, path), value_at(b, path)) }
-  }
-}
-
 pub proof fn shows_the_same(piece: Piece, a: Record, b: Record, carrier: Fields) {
   require look_the_same(piece, a, b), shows(piece, a, carrier)
   claim shows(piece, b, carrier)
