@@ -52,6 +52,14 @@ fn main() -> u8 {
 }
 
 fn run(options: Options) {
+  // A refused edit prints no record.
+  claim if shipments.correct failed _ { fails and io.printed() == "" }
+
+  // What's printed for an accepted one is the text that was checked, and nothing else.
+  claim if succeeds {
+    every shipments.correct returned correction { io.printed() == correction.text }
+  }
+
   output = match options.command {
     :forward(mapping, original) => run_forward(load_mapping(mapping), original)
     :backward(mapping, original, edited, flags) =>
