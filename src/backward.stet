@@ -13,6 +13,8 @@ import ./splitting { Split }
 import ./values { Fields, Record, Scalar, Value }
 import ./writing { one_line, scalar_text }
 
+part backward_lists
+
 // The edit at this place can't be carried back.
 pub data Refusal { place: Place, reason: Text }
 
@@ -208,126 +210,6 @@ fn edited_parts(split: Split, edited: Fields, place: Place) -> List<Text> {
   }
 
   parts
-}
-
-// A list that's absent has no parcels, so that each one that comes or goes with it is reported.
-fn merge_list(
-  matching: Matching,
-  was: Value?,
-  edited: Value?,
-  place: Place,
-  edit changes: List<Change>,
-) -> Value? {
-  proved require is_reversible(matching.pieces)
-  claim if succeeds { lists_match(matching, result, edited) }
-  claim if succeeds { parcels_keep_hidden(matching, was, result) }
-
-  original: Value? = if was is some(:scalar(:null, _)) { none } else { was }
-  if original is none and edited is none { return was }
-
-  empty = Value.list([], none)
-  originals = parcels.by_key(original else empty, matching.customer_key) catch e {
-    fail Misfit { place, reason: e.reason }
-  }
-
-  wanted = parcels.by_key(edited else empty, [matching.carrier_key]) catch e {
-    fail Refusal { place, reason: e.reason }
-  }
-
-  if original is none { changes.push(Change { place, action: :add(empty) }) }
-  note_removals(originals, wanted, place, edit changes)
-  items = merge_parcels(matching, originals, wanted, place, edit changes)
-  prove every i, item in items { key_in(item, matching.customer_key) == wanted.key_at(i) } by {
-    meaning.keys_match(matching, item, :record(wanted.value_at(i)))
-  }
-
-  prove parcels.are_keyed(items, matching.customer_key)
-  prove if edited is some(:list(all, _)) {
-    every i, item in items { parcels_match(matching, item, all[i]) }
-  }
-
-  prove every i, item in items {
-    identical(
-      hidden.original_of(item, was, matching.customer_key),
-      originals.get(wanted.key_at(i)) else Record {},
-    )
-  }
-
-  if is_reordered(originals, wanted) {
-    changes.push(Change { place, action: :reorder(matching.customer_key, wanted.keys()) })
-  }
-
-  if edited is none {
-    changes.push(Change { place, action: :remove(empty) })
-    return none
-  }
-
-  :list(items, if was is some(:list(_, layout)) { layout } else { none })
-}
-
-spec fn is_merged(
-  matching: Matching,
-  originals: Parcels,
-  key: Scalar,
-  edited: Record,
-  item: Value,
-) -> Bool {
-  parcels_match(matching, item, :record(edited))
-    and item is :record(parcel)
-    and keeps_hidden(matching.pieces, originals.get(key) else Record {}, parcel)
-}
-
-fn merge_parcels(
-  matching: Matching,
-  originals: Parcels,
-  wanted: Parcels,
-  place: Place,
-  edit changes: List<Change>,
-) -> List<Value> {
-  proved require is_reversible(matching.pieces)
-  claim if succeeds {
-    result.size == wanted.size and every i, item in result {
-      is_merged(matching, originals, wanted.key_at(i), wanted.value_at(i), item)
-    }
-  }
-
-  var items = List<Value>()
-  for index in 0..wanted.size {
-    invariant items.size == index
-    invariant every i, item in items {
-      is_merged(matching, originals, wanted.key_at(i), wanted.value_at(i), item)
-    }
-
-    key = wanted.key_at(index)
-    edited = wanted.value_at(index)
-    var parcel = copy originals.get(key) else Record {}, parcel_changes = List<Change>()
-    at_parcel = place.at_parcel(matching, key)
-    merge_block(matching.pieces, edit parcel, edited.fields, at_parcel, edit parcel_changes)
-    if originals.has(key) {
-      changes.append(parcel_changes)
-    } else {
-      changes.push(Change { place, action: :add_parcel(parcel) })
-    }
-
-    items.push(:record(parcel))
-  }
-
-  items
-}
-
-fn note_removals(originals: Parcels, wanted: Parcels, place: Place, edit changes: List<Change>) {
-  for key, parcel in originals {
-    if not wanted.has(key) {
-      changes.push(Change { place, action: :remove_parcel(parcel) })
-    }
-  }
-}
-
-// Whether the customer has to move parcels, after removing some and adding others at the end.
-fn is_reordered(originals: Parcels, wanted: Parcels) -> Bool {
-  kept = originals.keys().filter(key => wanted.has(key))
-  added = wanted.keys().filter(key => not originals.has(key))
-  kept + added != wanted.keys()
 }
 
 fn difference(was: Value?, now: Value?) -> Action? {
