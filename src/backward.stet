@@ -72,6 +72,8 @@ fn merge_block(
 
     spec before = customer
     merge_piece(piece, edit customer, edited, place, edit changes)
+
+    // The pieces share none of the customer's data, so this one hasn't undone the earlier ones.
     prove every i in 0..index { shows(pieces[i], customer, edited) } by {
       meaning.shows_the_same(pieces[i], before, customer, edited)
     }
@@ -192,12 +194,6 @@ fn edited_parts(split: Split, edited: Fields, place: Place) -> List<Text> {
 
   var parts = List<Text>()
   for index, target in split.targets {
-    invariant parts.size <= index
-    invariant every i in parts.size..index { not edited.has(split.targets[i]) }
-    invariant every i, text in parts {
-      edited.get(split.targets[i]) is some(:scalar(:text(held), _)) and held == text
-    }
-
     value = edited.get(target) else continue
     :scalar(:text(part), _) = value
       else fail Refusal { place, reason: "{name_text(target)} has to be text" }

@@ -28,13 +28,10 @@ fn merge_list(
   if original is none { changes.push(Change { place, action: :add(empty) }) }
   note_removals(originals, wanted, place, edit changes)
   items = merge_parcels(matching, originals, wanted, place, edit changes)
+
+  // Each merged parcel has its edited key, so it was merged into the original with its own key.
   prove every i, item in items { key_in(item, matching.customer_key) == wanted.key_at(i) } by {
     meaning.keys_match(matching, item, :record(wanted.value_at(i)))
-  }
-
-  prove parcels.are_keyed(items, matching.customer_key)
-  prove if edited is some(:list(all, _)) {
-    every i, item in items { parcels_match(matching, item, all[i]) }
   }
 
   prove every i, item in items {
@@ -84,8 +81,8 @@ fn merge_parcels(
 
   var items = List<Value>()
   for index in 0..wanted.size {
-    invariant items.size == index
-    invariant every i, item in items {
+    // Each parcel so far shows its edit, and has its own original's hidden fields.
+    invariant items.size == index and every i, item in items {
       is_merged(matching, originals, wanted.key_at(i), wanted.value_at(i), item)
     }
 

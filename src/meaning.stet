@@ -94,8 +94,4 @@ pub proof fn shows_the_same(piece: Piece, a: Record, b: Record, carrier: Fields)
 pub proof fn keys_match(matching: Matching, customer: Value, carrier: Value) {
   require parcels_match(matching, customer, carrier)
   claim key_in(customer, matching.customer_key) == key_in(carrier, [matching.carrier_key])
-
-  if customer is :record(a) and carrier is :record(b) {
-    prove shows(matching.pieces[0], a, b.fields)
-  }
 }
