@@ -1,3 +1,95 @@
 # shipmap
 
-Converts a customer's shipment record to a carrier's layout, and carries corrections back.
+Converts a customer's shipment record to a carrier's layout, and carries the support desk's
+corrections back without losing the customer's extra fields. One mapping does both. Records are JSON.
+
+    stet release -o out/shipmap    # builds it
+
+    shipmap forward MAPPING ORIGINAL           # prints the carrier's record
+    shipmap backward MAPPING ORIGINAL EDITED   # prints the customer's record, corrected
+
+The record goes to standard output, and what the pieces did goes to standard error, unless you pass
+`--quiet`. No file is changed. The exit code is 1 if the edit is refused, 2 if an argument or a file
+can't be used, and 3 if the output can't be written.
+
+## An example
+
+examples/acme.map is a mapping for examples/order.json:
+
+    # Acme's orders on the left of each arrow, and the carrier's layout on the right.
+    rename order_no -> reference
+    translate speed -> product { "ground" -> "STD", "economy" -> "STD", "next_day" -> "EXP" }
+    nest ship_to -> consignee {
+      rename contact -> name
+      split town on last ", " -> city, postcode
+    }
+    match boxes by box_id -> parcels by barcode {
+      rename kg -> weight
+    }
+
+In examples/corrected.json, the desk has added a postcode, fixed a weight and swapped the parcels.
+
+    out/shipmap forward examples/acme.map examples/order.json
+    out/shipmap backward examples/acme.map examples/order.json examples/corrected.json
+
+The second command prints this. Each box still has its own shelf, which the carrier never saw.
+
+    {
+      "order_no": "A-1042",
+      "speed": "economy",
+      "cost_center": 7710,
+      "ship_to": { "contact": "Ann Lee", "town": "Leeds, LS1 4AP", "door_code": "4471" },
+      "boxes": [
+        { "box_id": "B2", "kg": 4.10, "shelf": "C2", "gift": true },
+        { "box_id": "B1", "kg": 2.50, "shelf": "A7" }
+      ]
+    }
+    3 changes for the customer:
+      change ship_to.town from "Leeds" to "Leeds, LS1 4AP"
+        for consignee.city + consignee.postcode, by nest (line 4) > split (line 6)
+      change boxes[box_id="B2"].kg from 410 to 4.10
+        for parcels[barcode="B2"].weight, by match (line 8) > rename (line 9)
+      reorder boxes by box_id as "B2", "B1"
+        for parcels, by match (line 8)
+
+## The pieces
+
+| Piece | Forward | Backward refuses |
+|-|-|-|
+| `rename a.b -> x` | Copies a value of any kind. | |
+| `nest a -> x { pieces }` | Puts what the pieces make in a record `x`. They read inside `a`, which can be left out. | An `x` that's empty or isn't a record |
+| `split a on ", " -> x, y` | Cuts text into two or more parts at its first separators, or with `on last` at its last ones. With too few, the later parts are absent. | Parts that wouldn't split the same way once joined |
+| `translate a -> x { "air" -> 1 }` | Looks up a code, which is text, a number, true, false or null. | A code that isn't in the table |
+| `match a by id -> x by code { pieces }` | Maps each parcel of a list by the pieces, and renames its key. | A missing or repeated key |
+
+- A name with anything but ASCII letters, digits and `_` goes in double quotes. `#` begins a comment.
+- A field that no piece mentions is *hidden*. No two pieces may use the same field, on either side.
+- A field that's absent on one side is absent on the other, so an edit can add or remove one. A field
+  that no piece makes is refused.
+- Codes may share a translation. Going back, the customer's code stays if it still fits, and otherwise
+  the first in the table is chosen.
+- Parcels can be reordered, added or removed, and a removed one takes its hidden fields with it. An
+  edit that both removes and adds parcels may really be a changed key, so it needs `--allow-replace`.
+- Spacing, escapes and the order of fields don't count as edits. A number's digits do: 2.5 isn't 2.50.
+
+NOTES.md has the finer rules.
+
+## What's proved, and what's tested
+
+Proved for every mapping and record, in runs that don't crash:
+
+- If the edited record holds the same data that forward made, the result is the original file, byte
+  for byte (src/shipments.stet).
+- The record that an accepted correction makes, mapped forward again, gives exactly the corrected
+  record (src/backward.stet).
+- That record has every hidden field as it was. Each parcel in it, at any depth, has the hidden fields
+  of the original parcel with its key, and a new parcel has none (src/hidden.stet).
+- A refused edit prints no record (src/main.stet).
+
+Checked on every correction: the text to be printed is read again, mapped forward and compared with
+the edited record.
+
+Only tested: reading and writing JSON, and so that hidden fields get from the file to the merge and
+out again as they were written; parsing mappings; that fair edits are accepted; the refusal of what
+may be a changed key; and that the report lists every change with its pieces. The tests include a
+model of one mapping, random mappings, and a record of 100,000 parcels.

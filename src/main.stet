@@ -20,7 +20,7 @@ data Options {
 
 type Command =
   | forward(mapping: cli.File, original: cli.File)  // make the carrier's record
-  | backward(mapping: cli.File, original: cli.File, edited: cli.File, Backward)  // merge it back
+  | backward(mapping: cli.File, original: cli.File, edited: cli.File, Backward)  // merge edits back
 
 data Backward {
   allow_replace: Bool,  // accept an edit that both removes and adds parcels
