@@ -2,7 +2,9 @@
 import json
 import ./field_paths { FieldPath, name_text }
 import ./forward { Misfit }
-import ./hidden { have_same_hidden, keeps_hidden, lists_keep_hidden, parcels_keep_hidden }
+import ./hidden {
+  have_same_hidden, keeps_hidden, keeps_the_way, lists_keep_hidden, parcels_keep_hidden,
+}
 import ./mappings {
   Codes, Conversion, Mapping, Matching, Piece, is_reversible, is_reversible_inside,
 }
@@ -68,6 +70,7 @@ fn merge_block(
   for index, piece in pieces {
     invariant every i in 0..index { shows(pieces[i], customer, edited) }
     invariant have_same_hidden(pieces[..index], old customer, customer)
+    invariant keeps_the_way(pieces[..index], old customer, customer)
     invariant every i in 0..index { lists_keep_hidden(pieces[i], old customer, customer) }
 
     spec before = customer
@@ -96,6 +99,7 @@ fn merge_piece(
   proved require is_reversible_inside(piece)
   claim if succeeds { shows(piece, customer, edited) }
   claim if succeeds { have_same_hidden([piece], old customer, customer) }
+  claim if succeeds { keeps_the_way([piece], old customer, customer) }
   claim if succeeds { lists_keep_hidden(piece, old customer, customer) }
 
   place = outer.through(piece)

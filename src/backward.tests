@@ -51,8 +51,17 @@ test "a nest is a record with something in it, or is absent" {
 }
 
 test "a new field doesn't overwrite the customer's data" {
-  expect merged("rename a.b -> x", `{"a": "mine"}`, `{"x": 1}`)
+  mine = each(`"mine"`, `["mine"]`, `[{"b": 2}]`, "[]", `""`, "0", "false")
+  expect merged("rename a.b -> x", "\{\"a\": {mine}}", `{"x": 1}`)
     == "x is refused by rename (line 1): the customer's a isn't a record, so it can't hold this"
+  expect merged("rename a.b.c -> x", "\{\"a\": \{\"b\": {mine}}}", `{"x": 1}`)
+    == "x is refused by rename (line 1): the customer's a.b isn't a record, so it can't hold this"
+}
+
+test "data on the way to an absent field is left alone" {
+  mine = each(`"mine"`, `[{"b": 2}]`, `{}`, "null")
+  expect merged("rename a.b -> x  rename c -> y", "\{\"a\": {mine}}", `{"y": 1}`)
+    == "\{\"a\": {mine}, \"c\": 1}"
 }
 
 test "a correction that would be too deep to read is refused" {

@@ -21,6 +21,11 @@ pub spec fn apart(a: [Text], b: [Text]) -> Bool {
   a.size > 0 and b.size > 0 and (a[0] != b[0] or apart(a[1..], b[1..]))
 }
 
+// Whether a path leads to the field `outer`, or to one inside it.
+pub spec fn is_within(path: [Text], outer: [Text]) -> Bool {
+  outer.size == 0 or (path.size > 0 and path[0] == outer[0] and is_within(path[1..], outer[1..]))
+}
+
 pub proof fn apart_both_ways(a: [Text], b: [Text]) {
   about apart(a, b)
   claim apart(a, b) == apart(b, a)
@@ -49,6 +54,7 @@ pub fn put(edit record: Record, path: [Text], take value: Value) fails Blocked {
   require path.size > 0
   claim if succeeds { identical(value_at(record, path), old value) }
   claim if succeeds { differ_only_at(old record, record, path) }
+  claim if succeeds { survives_outside(old record, record, path) }
 
   if path.size == 1 {
     record.fields[path[0]] = value
@@ -66,6 +72,7 @@ pub fn remove(edit record: Record, path: [Text]) {
   require path.size > 0
   claim value_at(record, path) is none
   claim differ_only_at(old record, record, path)
+  claim survives_outside(old record, record, path)
 
   if path.size == 1 {
     record.fields.retain((name, _) => name != path[0])
@@ -78,6 +85,20 @@ pub spec fn differ_only_at(a: Record, b: Record, path: [Text]) -> Bool {
   every other: List<Text> {
     if apart(path, other) { identical(value_at(a, other), value_at(b, other)) }
   }
+}
+
+// This covers the fields on the way to `path` too, which `differ_only_at` leaves out.
+pub spec fn survives_outside(was: Record, now: Record, path: [Text]) -> Bool {
+  every other: List<Text> {
+    if not is_within(other, path) { survives(value_at(was, other), value_at(now, other)) }
+  }
+}
+
+// A record stays a record, and one may be made where there was nothing or null. Any other data
+// is just as it was.
+pub spec fn survives(was: Value?, now: Value?) -> Bool {
+  identical(was, now)
+    or (was is none | some(:scalar(:null, _) | :record(_)) and now is some(:record(_)))
 }
 
 pub fn name_text(name: Str) -> Text {

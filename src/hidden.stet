@@ -1,20 +1,31 @@
 // What it means to keep the customer's hidden fields, for proofs. A field is hidden if no piece
 // maps it, a field inside it or one around it.
-import ./field_paths { value_at }
-import ./mappings { Matching, Piece, ignores }
+import ./field_paths { survives, value_at }
+import ./mappings { Matching, Piece, ignores, is_outside }
 import ./meaning { look_the_same }
 import ./parcels { key_in }
 import ./values { Record, Value }
 
-// Every hidden field is just as it was, both in the record and in its parcels at any depth.
+// Every hidden field is just as it was, and so is any data on the way to a mapped field. That goes
+// for both the record and its parcels at any depth.
 pub spec fn keeps_hidden(pieces: [Piece], was: Record, now: Record) -> Bool {
   have_same_hidden(pieces, was, now)
+    and keeps_the_way(pieces, was, now)
     and every piece in pieces { lists_keep_hidden(piece, was, now) }
 }
 
 pub spec fn have_same_hidden(pieces: [Piece], a: Record, b: Record) -> Bool {
   every path: List<Text> {
     if pieces.all(piece => ignores(piece, path)) { identical(value_at(a, path), value_at(b, path)) }
+  }
+}
+
+// Under `rename a.b -> x`, the customer's `a` is neither hidden nor mapped, but it's still theirs.
+pub spec fn keeps_the_way(pieces: [Piece], was: Record, now: Record) -> Bool {
+  every path: List<Text> {
+    if pieces.all(piece => is_outside(piece, path)) {
+      survives(value_at(was, path), value_at(now, path))
+    }
   }
 }
 

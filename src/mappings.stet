@@ -1,5 +1,5 @@
 // What a mapping is made of, and the checks that let it run backward.
-import ./field_paths { FieldPath, apart, name_text, path_text }
+import ./field_paths { FieldPath, apart, is_within, name_text, path_text }
 import ./splitting { Split }
 import ./values { Scalar, Value }
 
@@ -83,6 +83,13 @@ pub spec fn has_source(piece: Piece, path: [Text]) -> Bool {
 pub spec fn ignores(piece: Piece, path: [Text]) -> Bool {
   every source: List<Text> {
     if has_source(piece, source) { apart(source, path) }
+  }
+}
+
+// Whether the piece maps neither this field nor one around it. It may map one inside it.
+pub spec fn is_outside(piece: Piece, path: [Text]) -> Bool {
+  every source: List<Text> {
+    if has_source(piece, source) { not is_within(path, source) }
   }
 }
 
