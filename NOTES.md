@@ -26,6 +26,8 @@
 - A key is text or a number, and is compared exactly: 1, 1.0 and "1" are three keys.
 - `split` and `match` treat the customer's null as absent, and leave it unless the desk fills it in.
   To `rename` and `translate`, null is a value like any other.
+- Where separators overlap, `split` takes the one that begins first, and `on last` the one that ends
+  last. On "--", "a---b" is "a" and "-b", or with `on last`, "a-" and "b".
 - A field is absent if something on its path isn't a record. Adding it creates the records that are
   missing or null, and is refused if it would overwrite anything else.
 - Removing a field leaves the customer's records around it, even empty ones. Forward leaves out a nest

@@ -3,7 +3,7 @@
 import ./field_paths { value_at }
 import ./mappings { Conversion, Matching, Piece, are_independent, has_source, ignores }
 import ./parcels { are_keyed, key_in }
-import ./splitting { Split }
+import ./splitting { Split, parts_of }
 import ./values { Fields, Record, Value, alike }
 
 pub spec fn maps_to(pieces: [Piece], customer: Record, carrier: Fields) -> Bool {
@@ -39,16 +39,14 @@ pub spec fn converts_to(conversion: Conversion, value: Value?, carrier: Fields) 
     }
     :split(split) => match value {
       none | some(:scalar(:null, _)) => has_parts(split, [], carrier)
-      some(:scalar(:text(text), _)) => if split.cut(text) returns parts {
-        has_parts(split, parts, carrier)
-      }
+      some(:scalar(:text(text), _)) => has_parts(split, parts_of(split, text), carrier)
       else => false
     }
     :parcels(matching) => lists_match(matching, value, carrier.get(matching.target))
   }
 }
 
-pub spec fn has_parts(split: Split, parts: [Text], carrier: Fields) -> Bool {
+pub spec fn has_parts(split: Split, parts: [[u8]], carrier: Fields) -> Bool {
   every index, target in split.targets {
     if index < parts.size {
       carrier.get(target) is some(:scalar(:text(part), _)) and part == parts[index]
