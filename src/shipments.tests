@@ -1,6 +1,7 @@
-import random { Rng }
+import random
 import ./reading { read_document }
 import ./reports
+import ./samples { any_sample, inventory, tree }
 import ./syntax
 
 // A model of one mapping, which writes both layouts by hand.
@@ -112,78 +113,39 @@ test "both directions and the report match the model" (first: Shipment, second: 
     == model_report(was, now)
 }
 
-// The outline of a random mapping, from which its text and records that fit it are made.
-type Shape = rename | translate | split | nest(List<Shape>) | parcels(List<Shape>)
-
-fn any_shapes(edit rng: Rng, depth: Int) -> List<Shape> {
-  List.filled_by(1 + rng.below(3), _ => match rng.below(if depth == 0 { 3 } else { 6 }) {
-    0 => Shape.rename
-    1 => Shape.translate
-    2 => Shape.split
-    3 => Shape.nest(any_shapes(edit rng, depth - 1))
-    else => Shape.parcels(any_shapes(edit rng, depth - 1))
-  })
-}
-
-fn mapping_text(shapes: [Shape]) -> Text {
-  var text = ""
-  for n, shape in shapes {
-    text.add(match shape {
-      :rename => "rename a{n} -> x{n}\n"
-      :translate => "translate a{n} -> x{n} \{ 1 -> true, 2 -> true, null -> 0 }\n"
-      :split => "split a{n} on {if n == 0 { "last" } else { "" }} \"--\" -> x{n}, y{n}, z{n}\n"
-      :nest(inner) => "nest a{n} -> x{n} \{ {mapping_text(inner)} }\n"
-      :parcels(inner) => "match a{n} by id -> x{n} by code \{ {mapping_text(inner)} }\n"
-    })
-  }
-
-  text
-}
-
-fn any_record(edit rng: Rng, shapes: [Shape], id: Int) -> Text {
-  var fields: List<Text> = ["\"id\":{id}", "\"hidden\" : {rng.below(1000)}"]
-  for n, shape in shapes {
-    match rng.below(6) {
-      0 => {}
-      1 => fields.push("\"a{n}\": null")
-      else => fields.push("\"a{n}\": {any_value(edit rng, shape)}")
-    }
-  }
-
-  rng.shuffle(edit fields)
-  "\{{fields.join([",", ",\n  "][rng.below(2)])}}"
-}
-
-fn any_value(edit rng: Rng, shape: Shape) -> Text {
-  match shape {
-    :rename => ["1", "1.0", `"\u00e9"`, `"é"`, `[ {"b":1,"c":2} ]`, `[{"c":2,"b":1}]`][rng.below(6)]
-    :translate => "{1 + rng.below(2)}"
-    :split => [`""`, `"b"`, `"b---c"`, `"b--\u0063--d--e"`, `"-------"`][rng.below(5)]
-    :nest(inner) => any_record(edit rng, inner, 0)
-    :parcels(inner) => {
-      var ids = [1, 2, 3]
-      rng.shuffle(edit ids)
-      count = rng.below(4)
-      "[{ids[..count].map(id => any_record(edit rng, inner, id)).join(" ,")}]"
-    }
-  }
-}
-
 // This calls the merge itself, since `correct` doesn't need it for an unedited record.
 test "under any mapping, a piece whose fields aren't edited changes nothing" (seed: u64) {
   var rng = random.new(seed)
-  shapes = any_shapes(edit rng, 3)
-  (mapping, original) = (syntax.parse(mapping_text(shapes)), any_record(edit rng, shapes, 0))
-  sent = read_document(writing.indented(convert(mapping, original).carrier)).record
-  expect merge_into_text(mapping, original, sent) == Correction { text: original, changes: [] }
+  sample = any_sample(edit rng)
+  sent = read_document(writing.indented(convert(sample.mapping, sample.original).carrier)).record
+  expect merge_into_text(sample.mapping, sample.original, sent)
+    == Correction { text: sample.original, changes: [] }
 }
 
 test "under any mapping, a record that forward can make is accepted as an edit" (seed: u64) {
   var rng = random.new(seed)
-  shapes = any_shapes(edit rng, 3)
-  (mapping, original) = (syntax.parse(mapping_text(shapes)), any_record(edit rng, shapes, 0))
-  edited = Record { fields: convert(mapping, any_record(edit rng, shapes, 0)).carrier }
-  correction = correct(mapping, original, edited, allow_replace: true)
-  expect are_same_fields(convert(mapping, correction.text).carrier, edited.fields)
-  expect correction.changes.is_empty() == (correction.text == original)
+  sample = any_sample(edit rng, has_obstacles: false)
+  edited = sample.carrier_record(samples.any_record(edit rng, sample.shapes, has_obstacles: true))
+  correction = correct(sample.mapping, sample.original, edited, allow_replace: true)
+  expect are_same_fields(convert(sample.mapping, correction.text).carrier, edited.fields)
+  expect correction.changes.is_empty() == (correction.text == sample.original)
+}
+
+test "under any mapping, the printed text has each parcel's own hidden fields, as they were written" (
+  seed: u64,
+) {
+  var rng = random.new(seed)
+  sample = any_sample(edit rng)
+  wish = sample.any_wish(edit rng)
+  edited = sample.carrier_record(wish)
+  text = correct(sample.mapping, sample.original, edited, allow_replace: true).text
+
+  (was, now) = (inventory(tree(sample.original)), inventory(tree(text)))
+  expect now.parcels == inventory(wish).parcels
+  expect now.unmapped
+    == was.unmapped.filter(field => field.owner.is_empty() or now.parcels.has(field.owner))
+  for field in now.unmapped {
+    name = try field.path.last()
+    if name.starts_with("h") { expect text.contains(samples.hidden_field_text(name)) }
+  }
 }
