@@ -1,17 +1,18 @@
 // Both directions of a mapping, on the text of a customer's file.
 import scan
-import ./backward { Change, Refusal }
-import ./forward { Mapped, Misfit }
+import ./backward { Change, Merged, Refusal }
+import ./forward { Mapped }
+import ./hidden { keeps_hidden }
 import ./mappings { Mapping }
 import ./places { Place }
-import ./reading { Document }
+import ./reading { Document, read_document }
 import ./values { Record, alike_fields, are_same_fields }
 import ./writing
 
 pub data Correction { text: Text, changes: List<Change> }
 
 pub fn convert(mapping: Mapping, original: Str) -> Mapped {
-  forward.run(mapping, reading.read_document(original).record)
+  forward.run(mapping, read_document(original).record)
 }
 
 pub fn correct(
@@ -30,26 +31,53 @@ pub fn correct(
     alike_fields(convert(mapping, result.text).carrier, edited.fields)
   }
 
+  // Unless it's the original, it holds just the data of a record that has kept every hidden field.
+  claim if succeeds and result.text != original {
+    any merged: Record {
+      alike_fields(read_document(result.text).record.fields, merged.fields)
+        and keeps_hidden(mapping.pieces, read_document(original).record, merged)
+    }
+  }
+
   if are_same_fields(convert(mapping, original).carrier, edited.fields) {
     return Correction { text: original, changes: [] }
   }
 
-  correction = merge_into_text(mapping, original, edited)
-  if not allow_replace { refuse_replacement(correction.changes) }
+  Draft { document, changes } = merge(mapping, original, edited)
+  if not allow_replace { refuse_replacement(changes) }
 
   // Reading and writing JSON aren't proved, so check the very text that will be printed.
-  again = convert(mapping, correction.text) catch e {
-    match e {
-      scan.ParseError(error) => fail unreadable(error)
-      Misfit(_) => panic("a correction doesn't fit its own mapping")
-    }
+  text = writing.document_text(document)
+  printed = read_back(text, document.record)
+  again = forward.run(mapping, printed) catch _ {
+    panic("a correction doesn't fit its own mapping")
   }
 
   if not are_same_fields(again.carrier, edited.fields) {
     panic("a correction doesn't map forward to the edited record")
   }
 
-  correction
+  Correction { text, changes }
+}
+
+// A correction that hasn't been checked or written yet.
+data Draft { document: Document, changes: List<Change> }
+
+fn merge(mapping: Mapping, original: Str, take edited: Record) -> Draft {
+  Document { before, record, after } = read_document(original)
+  edited.forget_layout()  // Its indentation would be out of place in the customer's file.
+  Merged { customer, changes } = backward.run(mapping, record, edited.fields)
+  Draft { document: Document { before, record: customer, after }, changes }
+}
+
+// This takes the record that was written, so that only one of the two stays in memory.
+fn read_back(text: Str, take written: Record) -> Record {
+  Document { record, .. } = read_document(text) catch error { fail unreadable(error) }
+  if not are_same_fields(record.fields, written.fields) {
+    panic("a correction's text doesn't hold the merged record")
+  }
+
+  record
 }
 
 // A parcel with a new key, or in another list, looks like a removal and an addition. Carrying
@@ -66,12 +94,4 @@ fn refuse_replacement(changes: [Change]) {
 // An edited value that's within the limit on nesting can be past it in the customer's layout.
 fn unreadable(error: scan.ParseError) -> Refusal {
   Refusal { place: Place {}, reason: "the customer's record would be unreadable: {error.message}" }
-}
-
-fn merge_into_text(mapping: Mapping, original: Str, take edited: Record) -> Correction {
-  Document { before, record, after } = reading.read_document(original)
-  edited.forget_layout()  // Its indentation would be out of place in the customer's file.
-  merged = backward.run(mapping, record, edited.fields)
-  text = writing.document_text(Document { before, record: merged.customer, after })
-  Correction { text, changes: merged.changes }
 }

@@ -1,5 +1,4 @@
 import random
-import ./reading { read_document }
 import ./reports
 import ./samples { any_sample, inventory, tree }
 import ./syntax
@@ -118,8 +117,8 @@ test "under any mapping, a piece whose fields aren't edited changes nothing" (se
   var rng = random.new(seed)
   sample = any_sample(edit rng)
   sent = read_document(writing.indented(convert(sample.mapping, sample.original).carrier)).record
-  expect merge_into_text(sample.mapping, sample.original, sent)
-    == Correction { text: sample.original, changes: [] }
+  draft = merge(sample.mapping, sample.original, sent)
+  expect writing.document_text(draft.document) == sample.original and draft.changes.is_empty()
 }
 
 test "under any mapping, a record that forward can make is accepted as an edit" (seed: u64) {
