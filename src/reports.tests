@@ -1,0 +1,195 @@
+// A customer who has only their original and the report, and does just what it says.
+import json { Tree }
+import random
+import scan { Scanner }
+import ./reading
+import ./samples { Shape, any_sample, get, tree }
+import ./shipments
+
+type Hop = field(Text) | parcel(key_path: List<Text>, key: Tree)
+
+type Task =
+  | swap(was: Tree?, now: Tree?)
+  | append(Tree)
+  | drop(Tree)
+  | sort(key_path: List<Text>, keys: List<Tree>)
+
+data Instruction { hops: List<Hop>, task: Task }
+
+// The report can't be read, or doesn't suit the record.
+data Confusion { reason: Text }
+
+fn read_instruction(line: Str) -> Instruction {
+  var input = scan.new(line)
+  verb = ["add to", "remove from", "add", "remove", "change", "reorder"].first_where(
+    verb => line.starts_with("  {verb} ")
+  ) else fail Confusion { reason: line }
+  _ = input.eat("  {verb} ")
+  hops = read_hops(edit input)
+  task = match verb {
+    "add to" if input.eat(" the parcel ") => Task.append(tree(input.rest))
+    "remove from" if input.eat(" the parcel ") => Task.drop(tree(input.rest))
+    "add" if input.eat(" as ") => Task.swap(none, tree(input.rest))
+    "remove" if input.eat(", which was ") => Task.swap(tree(input.rest), none)
+    "change" if input.eat(" from ") => {
+      was = read_value_before(edit input, " to ")
+      Task.swap(was, tree(input.rest))
+    }
+    "reorder" if input.eat(" by ") => {
+      key_path = read_path(edit input)
+      input.expect_token("as")
+      Task.sort(key_path, items(tree("[{input.rest}]")))
+    }
+    else => fail Confusion { reason: line }
+  }
+
+  Instruction { hops, task }
+}
+
+fn read_hops(edit input: Scanner) -> List<Hop> {
+  var hops = read_path(edit input).map(name => Hop.field(name))
+  while input.eat("[") {
+    key_path = read_path(edit input)
+    input.expect_token("=")
+    hops.push(:parcel(key_path, read_value_before(edit input, "].")))
+    hops += read_path(edit input).map(name => Hop.field(name))
+  }
+
+  hops
+}
+
+fn read_path(edit input: Scanner) -> List<Text> {
+  var names = List<Text>()
+  while names.is_empty() or input.eat(".") {
+    names.push(
+      if input.peek_byte() == '"' {
+        reading.read_text(edit input)
+      } else {
+        input.eat_while(field_paths.name_bytes)
+      }
+    )
+  }
+
+  names
+}
+
+fn read_value_before(edit input: Scanner, end: Str) -> Tree {
+  var text = ""
+  loop {
+    text.add(input.eat_until_text(end))
+    if not input.eat(end) { fail Confusion { reason: "no value in {text}" } }
+    if Tree.read_json(text) is some(value) { return value }
+    text.add(end)
+  }
+}
+
+fn items(list: Tree?) -> List<Tree> {
+  some(:list(parcels)) = list else fail Confusion { reason: "there's no such list" }
+  parcels
+}
+
+fn position(parcels: [Tree], key_path: [Text], key: Tree) -> Int {
+  parcels.find_where(parcel => get(parcel, key_path) == key)
+    else fail Confusion { reason: "no parcel has the key {key.json()}" }
+}
+
+// Returns what the value becomes. As NOTES.md says, a record that's missing or null is created.
+fn followed(value: Tree?, hops: [Hop], task: Task) -> Tree? {
+  match hops.first() {
+    none => done(value, task)
+    some(:field(name)) => {
+      var record: Tree = if value is some(found) and found != :null { found } else { tree(`{}`) }
+      if record is not :object(_) { fail Confusion { reason: "{record.json()} has no {name}" } }
+      match followed(copy record.get(name), hops[1..], task) {
+        some(now) => _ = record.put(name, now)
+        none => _ = record.remove(name)
+      }
+
+      record
+    }
+    some(:parcel(key_path, key)) => {
+      var parcels = items(value)
+      at = position(parcels, key_path, key)
+      parcels[at] = try followed(parcels[at], hops[1..], task)
+      Tree.list(parcels)
+    }
+  }
+}
+
+// A task has to be true of the value, and to change it.
+fn done(value: Tree?, task: Task) -> Tree? {
+  now: Tree? = match task {
+    :swap(was, now) if was == value => now
+    // To match, null is absent.
+    :swap(none, some(:list([]))) if value == Tree.null => Tree.list([])
+    :swap(_, _) => fail Confusion { reason: "the field holds something else" }
+    :append(parcel) => Tree.list(items(value) + [parcel])
+    :drop(parcel) => Tree.list(items(value).filter(item => item != parcel))
+    :sort(key_path, keys) => {
+      parcels = items(value)
+      if keys.size != parcels.size { fail Confusion { reason: "the order leaves parcels out" } }
+      Tree.list(keys.map(key => parcels[position(parcels, key_path, key)]))
+    }
+  }
+
+  if now == value { fail Confusion { reason: "this changes nothing" } }
+  now
+}
+
+// The pieces from the top of the mapping down to the one that maps the field with this name.
+fn pieces_for(shapes: [Shape], name: Str) -> List<Shape> {
+  for shape in shapes {
+    if shape.source.last() == name { return [shape] }
+    if shape.kind is :nest(inner) | :parcels(_, inner) {
+      rest = pieces_for(inner, name)
+      if not rest.is_empty() { return [shape] + rest }
+    }
+  }
+
+  []
+}
+
+// The line that has to follow an instruction.
+fn credit(shapes: [Shape], hops: [Hop]) -> Text {
+  some(:field(name)) = hops.last() else panic("a place ends in a field")
+  var keys = hops.filter_map(hop => if hop is :parcel(_, key) { key.json() } else { none })
+  var outer = "", fields = "", names = List<Text>()
+  for shape in pieces_for(shapes, name) {
+    letters: List<Text> = if shape.kind is :split(_) { ["x", "y", "z"] } else { ["x"] }
+    fields = letters.map(letter => "{outer}{letter}{shape.line}").join(" + ")
+    is_in_parcel = shape.kind is :parcels(_, _) and not keys.is_empty()
+    outer = if is_in_parcel { "{fields}[code={keys.remove(0)}]." } else { "{fields}." }
+    keyword = match shape.kind {
+      :rename => "rename"
+      :translate => "translate"
+      :split(_) => "split"
+      :nest(_) => "nest"
+      :parcels(_, _) => "match"
+    }
+
+    names.push("{keyword} (line {shape.line})")
+  }
+
+  "    for {fields}, by {names.join(" > ")}"
+}
+
+test "under any mapping, following the report gives the printed record, and it names the right pieces" (
+  seed: u64,
+) {
+  var rng = random.new(seed)
+  sample = any_sample(edit rng)
+  edited = sample.carrier_record(sample.any_wish(edit rng))
+  correction = shipments.correct(sample.mapping, sample.original, edited, allow_replace: true)
+  lines = change_lines(correction.changes)
+  count = (lines.size - 1) / 2
+  expect lines[0].starts_with(if count == 0 { "No changes." } else { "{count} change" })
+
+  var record = tree(sample.original)
+  for pair in lines[1..].chunks(2) {
+    Instruction { hops, task } = read_instruction(pair[0])
+    record = try followed(record, hops, task)
+    expect pair[1] == credit(sample.shapes, hops)
+  }
+
+  expect record.json() == tree(correction.text).json()
+}
