@@ -151,3 +151,16 @@ test "a parcel can't lose its hidden fields by moving to another list" {
   expect merged(mapping, `{"a": [{"id": 1, "hidden": true}]}`, edited)
     .starts_with("y is refused by match (line 1): one parcel is removed and another added")
 }
+
+test "a key can't be changed, or a parcel moved, in a list inside a parcel" {
+  mapping = `match a by id -> x by id { match b by id -> y by id {} }`
+  original = `{"a": [{"id": 1, "b": [{"id": 5, "hidden": true}]}, {"id": 2}]}`
+  edited = each(
+    `{"x": [{"id": 1, "y": [{"id": 6}]}, {"id": 2}]}`,
+    `{"x": [{"id": 1, "y": [{"id": "5"}]}, {"id": 2}]}`,
+    `{"x": [{"id": 1}, {"id": 2, "y": [{"id": 5}]}]}`,
+    `{"x": [{"id": 2, "y": [{"id": 5}]}]}`,
+    `{"x": [{"id": 1, "y": []}, {"id": 2}, {"id": 3, "y": [{"id": 5}]}]}`,
+  )
+  expect merged(mapping, original, edited).contains("one parcel is removed and another added")
+}

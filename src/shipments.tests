@@ -148,3 +148,23 @@ test "under any mapping, the printed text has each parcel's own hidden fields, a
     if name.starts_with("h") { expect text.contains(samples.hidden_field_text(name)) }
   }
 }
+
+test "under any mapping, just an edit that both removes and adds parcels needs to be allowed" (
+  seed: u64,
+) {
+  for (may_add, may_remove) in [(false, false), (true, false), (false, true), (true, true)] {
+    var rng = random.new(seed)
+    sample = any_sample(edit rng)
+    wish = sample.any_wish(edit rng, samples.Freedom { may_add, may_remove })
+    edited = sample.carrier_record(wish)
+    allowed = correct(sample.mapping, sample.original, edited, allow_replace: true)
+
+    (was, now) = (inventory(tree(sample.original)).parcels, inventory(wish).parcels)
+    if was.has_all(now) or now.has_all(was) {
+      expect correct(sample.mapping, sample.original, edited) == allowed
+    } else {
+      outcome = correct(sample.mapping, sample.original, edited).text catch Refusal(e) { e.reason }
+      expect outcome.starts_with("one parcel is removed and another added")
+    }
+  }
+}
