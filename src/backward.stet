@@ -11,11 +11,14 @@ import ./mappings {
 import ./meaning { converts_to, has_parts, lists_match, maps_to, parcels_match, shows }
 import ./parcels { Parcels, key_in }
 import ./places { Place }
+import ./replacement {
+  has_parcels_of, items_of, list_has_parcel, list_has_parcels_of, lists_have_parcels_of,
+}
 import ./splitting { Split }
 import ./values { Fields, Record, Scalar, Value }
 import ./writing { one_line, scalar_text }
 
-part backward_lists
+part backward_lists, backward_proofs
 
 // The edit at this place can't be carried back.
 pub data Refusal { place: Place, reason: Text }
@@ -33,10 +36,25 @@ pub type Action =
 
 pub data Merged { customer: Record, changes: List<Change> }
 
+pub spec fn has_removal(changes: [Change]) -> Bool {
+  any change in changes { change.action is :remove_parcel(_) }
+}
+
+pub spec fn has_addition(changes: [Change]) -> Bool {
+  any change in changes { change.action is :add_parcel(_) }
+}
+
 pub fn run(mapping: Mapping, take customer: Record, edited: Fields) -> Merged {
   // No hidden field is lost or changed, and reordered parcels keep their own.
   claim if succeeds { keeps_hidden(mapping.pieces, old customer, result.customer) }
   claim if succeeds { maps_to(mapping.pieces, result.customer, edited) }
+
+  // A parcel's removal is reported just if one is gone, and an addition just if one is new.
+  claim if succeeds {
+    has_removal(result.changes) != has_parcels_of(mapping.pieces, result.customer, old customer)
+      and has_addition(result.changes)
+        != has_parcels_of(mapping.pieces, old customer, result.customer)
+  }
 
   var changes = List<Change>()
   merge_block(mapping.pieces, edit customer, edited, Place {}, edit changes)
@@ -60,6 +78,9 @@ fn merge_block(
   proved require is_reversible(pieces)
   claim if succeeds { maps_to(pieces, customer, edited) }
   claim if succeeds { keeps_hidden(pieces, old customer, customer) }
+  claim if succeeds {
+    notes_block(old changes, changes, pieces, old customer, customer)
+  }
 
   for name, _ in edited {
     if not pieces.any(piece => piece.makes(name)) {
@@ -72,6 +93,7 @@ fn merge_block(
     invariant have_same_hidden(pieces[..index], old customer, customer)
     invariant keeps_the_way(pieces[..index], old customer, customer)
     invariant every i in 0..index { lists_keep_hidden(pieces[i], old customer, customer) }
+    invariant notes_block(old changes, changes, pieces[..index], old customer, customer)
 
     spec before = customer
     merge_piece(piece, edit customer, edited, place, edit changes)
@@ -86,6 +108,9 @@ fn merge_block(
     }
 
     proof hidden.lists_still_keep_hidden(piece, before, customer, old customer, customer)
+
+    proof compare_earlier(pieces[..index], old customer, before, customer)
+    proof replacement.lists_compare_the_same(piece, before, customer, old customer, customer)
   }
 }
 
@@ -101,6 +126,9 @@ fn merge_piece(
   claim if succeeds { have_same_hidden([piece], old customer, customer) }
   claim if succeeds { keeps_the_way([piece], old customer, customer) }
   claim if succeeds { lists_keep_hidden(piece, old customer, customer) }
+  claim if succeeds {
+    notes_block(old changes, changes, [piece], old customer, customer)
+  }
 
   place = outer.through(piece)
   match piece.rule {
@@ -143,6 +171,13 @@ fn convert_back(
   proved require if conversion is :parcels(matching) { is_reversible(matching.pieces) }
   claim if succeeds { converts_to(conversion, result, edited) }
   claim if succeeds and conversion is :parcels(list) { parcels_keep_hidden(list, was, result) }
+  claim if succeeds {
+    if conversion is :parcels(list) {
+      notes_list(old changes, changes, list, was, result)
+    } else {
+      notes_parcels(old changes, changes, true, true)
+    }
+  }
 
   now: Value? = match conversion {
     :rename(target) => edited.get(target)

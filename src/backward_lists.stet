@@ -12,6 +12,7 @@ fn merge_list(
   proved require is_reversible(matching.pieces)
   claim if succeeds { lists_match(matching, result, edited) }
   claim if succeeds { parcels_keep_hidden(matching, was, result) }
+  claim if succeeds { notes_list(old changes, changes, matching, was, result) }
 
   original: Value? = if was is some(:scalar(:null, _)) { none } else { was }
   if original is none and edited is none { return was }
@@ -40,6 +41,8 @@ fn merge_list(
       originals.get(wanted.key_at(i)) else Record {},
     )
   }
+
+  proof compare_lists(matching, items_of(was), originals, items, wanted)
 
   if is_reordered(originals, wanted) {
     changes.push(Change { place, action: :reorder(matching.customer_key, wanted.keys()) })
@@ -79,12 +82,18 @@ fn merge_parcels(
     }
   }
 
+  claim if succeeds {
+    notes_items(old changes, changes, matching, originals, wanted, result)
+  }
+
   var items = List<Value>()
   for index in 0..wanted.size {
     // Each parcel so far shows its edit, and has its own original's hidden fields.
     invariant items.size == index and every i, item in items {
       is_merged(matching, originals, wanted.key_at(i), wanted.value_at(i), item)
     }
+
+    invariant notes_items(old changes, changes, matching, originals, wanted, items)
 
     key = wanted.key_at(index)
     edited = wanted.value_at(index)
@@ -104,6 +113,8 @@ fn merge_parcels(
 }
 
 fn note_removals(originals: Parcels, wanted: Parcels, place: Place, edit changes: List<Change>) {
+  claim notes_parcels(old changes, changes, every key, _ in originals { wanted.has(key) }, true)
+
   for key, parcel in originals {
     if not wanted.has(key) {
       changes.push(Change { place, action: :remove_parcel(parcel) })

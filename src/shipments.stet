@@ -6,6 +6,7 @@ import ./hidden { keeps_hidden }
 import ./mappings { Mapping }
 import ./places { Place }
 import ./reading { Document, read_document }
+import ./replacement { replaces_parcel }
 import ./values { Record, alike_fields, are_same_fields }
 import ./writing
 
@@ -32,10 +33,13 @@ pub fn correct(
   }
 
   // Unless it's the original, it holds just the data of a record that has kept every hidden field.
+  // That record hasn't both lost a parcel and gained one, unless that's allowed.
   claim if succeeds and result.text != original {
     any merged: Record {
       alike_fields(read_document(result.text).record.fields, merged.fields)
         and keeps_hidden(mapping.pieces, read_document(original).record, merged)
+        and (allow_replace
+          or not replaces_parcel(mapping.pieces, read_document(original).record, merged))
     }
   }
 
@@ -58,6 +62,19 @@ pub fn correct(
   }
 
   Correction { text, changes }
+}
+
+// An edit that only adds parcels, or only removes them, doesn't have to be allowed.
+pub proof fn only_replacement_needs_allowing(mapping: Mapping, original: Str, edited: Record) {
+  claim if correct(mapping, original, edited, allow_replace: true) returns allowed
+      and merge(mapping, original, edited) returns draft
+      and not replaces_parcel(
+        mapping.pieces,
+        read_document(original).record,
+        draft.document.record,
+      ) {
+    correct(mapping, original, edited, allow_replace: false).text == allowed.text
+  }
 }
 
 // A correction that hasn't been checked or written yet.
@@ -83,6 +100,8 @@ fn read_back(text: Str, take written: Record) -> Record {
 // A parcel with a new key, or in another list, looks like a removal and an addition. Carrying
 // those back would drop its hidden fields.
 fn refuse_replacement(changes: [Change]) {
+  claim fails == (backward.has_removal(changes) and backward.has_addition(changes))
+
   addition = changes.first_where(change => change.action is :add_parcel(_)) else return
   if changes.any(change => change.action is :remove_parcel(_)) {
     reason = "one parcel is removed and another added, so a changed key would lose hidden fields. "
