@@ -10,7 +10,7 @@ corrections back without losing the customer's extra fields. One mapping does bo
 
 The record goes to standard output, and what the pieces did goes to standard error, unless you pass
 `--quiet`. No file is changed. The exit code is 1 if the edit is refused, 2 if an argument or a file
-can't be used, and 3 if the output can't be written.
+can't be used, and 3 if the record or the report can't be written.
 
 ## An example
 

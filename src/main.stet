@@ -60,6 +60,9 @@ fn run(options: Options) {
     every shipments.correct returned correction { io.printed() == correction.text }
   }
 
+  // A run whose report couldn't be written doesn't pass for a success.
+  claim if succeeds and not options.quiet { Stderr.write returned :done }
+
   output = match options.command {
     :forward(mapping, original) => run_forward(load_mapping(mapping), original)
     :backward(mapping, original, edited, flags) =>
@@ -70,8 +73,8 @@ fn run(options: Options) {
     fail Failure.lost_output("the output is incomplete: {e}")
   }
 
-  if not options.quiet {
-    for line in output.report { io.print_error(line) }
+  if not options.quiet and Stderr.write(reports.printable(output.report)) is :failed(_) {
+    fail Failure.lost_output("the report is incomplete")
   }
 }
 

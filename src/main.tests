@@ -88,3 +88,13 @@ test "what may be a changed key is refused without --allow-replace" with scenari
       == CommandResult { stdout: `{"a": [{"id": 2}]}` }
   })
 }
+
+test "a value in the report is JSON, even if it has characters that a terminal would act on"
+    with scenarios {
+  with_tool(() => {
+    value = `"é\u007f\u0085\u200f\u2028\u001b[0m\n"`
+    write_file("edited.json", "\{\"ref\": {value}}")
+    expect run_command("backward m.map in.json edited.json").stderr.lines()[1]
+      == "  change id from \"A1\" to {value}"
+  })
+}

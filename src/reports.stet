@@ -4,6 +4,25 @@ import ./field_paths { path_text }
 import ./forward { Misfit, Step }
 import ./writing { one_line, scalar_text }
 
+// A character that's unsafe on a terminal can only be inside quotes here. It gets JSON's own
+// escape, so that the customer can copy a value from the report into their file.
+pub fn printable(lines: [Text]) -> Text {
+  var out = ""
+  for line in lines {
+    for c in line.chars {
+      if c.is_unsafe_to_print() {
+        for unit in "{c}".to_utf16() { out.add("\\u{unit.hex(4)}") }
+      } else {
+        out.push_char(c)
+      }
+    }
+
+    out.add("\n")
+  }
+
+  out
+}
+
 pub fn step_line(step: Step) -> Text {
   link = if step.is_absent { "is absent, so there's no" } else { "->" }
   "{step.place.customer} {link} {step.place.carrier}, by {step.place.pieces}"

@@ -170,7 +170,7 @@ fn credit(shapes: [Shape], hops: [Hop]) -> Text {
     names.push("{keyword} (line {shape.line})")
   }
 
-  "    for {fields}, by {names.join(" > ")}"
+  "    for {fields}, by {names.join(" > ")}".replace("\u{7f}", `\u007f`)
 }
 
 test "under any mapping, following the report gives the printed record, and it names the right pieces" (
@@ -180,7 +180,8 @@ test "under any mapping, following the report gives the printed record, and it n
   sample = any_sample(edit rng)
   edited = sample.carrier_record(sample.any_wish(edit rng))
   correction = shipments.correct(sample.mapping, sample.original, edited, allow_replace: true)
-  lines = change_lines(correction.changes)
+  text = printable(change_lines(correction.changes))
+  lines = text.trim_suffix("\n").lines()
   count = (lines.size - 1) / 2
   expect lines[0].starts_with(if count == 0 { "No changes." } else { "{count} change" })
 

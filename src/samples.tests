@@ -11,7 +11,7 @@ import ./syntax
 import ./values { Record }
 
 const ways: List<Text> = ["p", "q.r"]
-const keys: List<Text> = ["1", "1.0", `"1"`, `"b], 2"`]
+const keys: List<Text> = ["1", "1.0", `"1"`, `"b]. \u007f"`]
 
 // The outline of a piece. Each is on a line of its own, whose number is in its names.
 pub data Shape { line: Int, source: List<Text>, kind: Kind }
@@ -121,7 +121,15 @@ fn vary(edit rng: Rng, edit record: Tree, shapes: [Shape], base: [Text], freedom
   for shape in shapes {
     path = base + shape.source
     choices: List<Text> = match shape.kind {
-      :rename => ["1", "1.0", `"é"`, `"a to \"b\"\n"`, `[{"b":1,"c":2}]`, `[{"c":2,"b":1}]`, `{}`]
+      :rename => [
+        "1",
+        "1.0",
+        `"é"`,
+        `"a to \"b\"\n\u200f"`,
+        `[{"b":1,"c":2}]`,
+        `[{"c":2,"b":1}]`,
+        `{}`,
+      ]
       :translate => ["1", "2"]
       :split(_) => [`""`, `"b"`, `"b---é"`, `"b--é--d--e"`, `"-------"`]
       :nest(inner) => {

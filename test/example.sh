@@ -35,3 +35,14 @@ test "$code" = 1
 diff - printed <<'END'
 shipmap: product is refused by translate (line 3): "SEA" isn't one of the table's codes ["STD", "EXP"]
 END
+
+# Losing the record, or the report of its changes, has exit code 3.
+if [ -w /dev/full ]; then
+  code=0
+  "$PROGRAM" backward acme.map order.json corrected.json > /dev/full 2> printed || code=$?
+  test "$code" = 3
+  grep -q '^shipmap: the output is incomplete' printed
+  code=0
+  "$PROGRAM" backward acme.map order.json corrected.json > printed 2> /dev/full || code=$?
+  test "$code" = 3
+fi
