@@ -98,3 +98,19 @@ test "a value in the report is JSON, even if it has characters that a terminal w
       == "  change id from \"A1\" to {value}"
   })
 }
+
+test "forward prints no record that's too deep to be sent back" with scenarios {
+  with_tool(() => {
+    (opening, closing) = each(("[", "]"), (`{"a":`, "}"))
+    middle = each("1", "[]", `{}`)
+    deepest = `{"a":` + opening.repeat(998) + middle + closing.repeat(998) + "}"
+    write_file("in.json", deepest)
+    write_file("m.map", `nest -> x { rename a -> y }`)
+    write_file("edited.json", run_command("forward m.map in.json").stdout)
+    expect run_command("backward -q m.map in.json edited.json") == CommandResult { stdout: deepest }
+
+    write_file("m.map", `nest -> w { nest -> x { rename a -> y } }`)
+    expect run_command("forward m.map in.json")
+      == failed(2, "in.json: the carrier's record would be nested more than 1000 levels deep")
+  })
+}

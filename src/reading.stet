@@ -33,6 +33,15 @@ pub fn too_deep(input: Scanner) -> scan.ParseError {
   input.error("this is nested more than {max_nesting} levels deep")
 }
 
+// Whether a value with this many levels left for it is shallow enough to be read back.
+pub fn is_readable(value: Value, levels: Int = max_nesting) -> Bool {
+  levels > 0 and match value {
+    :scalar(_, _) => true
+    :list(items, _) => items.all(item => is_readable(item, levels - 1))
+    :record(record) => record.fields.all((_, field) => is_readable(field, levels - 1))
+  }
+}
+
 fn read_value(edit input: Scanner) -> Value {
   max_depth max_nesting
 
