@@ -141,6 +141,8 @@ test "parcels that can't be told apart are refused" {
   expect merged(boxes, two_boxes, `{"parcels": [1]}`) == refused + "parcel 1 isn't a record"
   expect merged(boxes, two_boxes, `{"parcels": [{"code": 1}, {"code": null}]}`)
     == refused + "parcel 2 needs text or a number as its code"
+  expect merged(boxes, two_boxes, each(`{"parcels": [{}]}`, `{"parcels": [{"code": [1]}]}`))
+    == refused + "parcel 1 needs text or a number as its code"
   expect merged(boxes, two_boxes, `{"parcels": [{"code": 1}, {"code": 1}]}`)
     == refused + "two parcels have code 1"
 }

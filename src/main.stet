@@ -60,6 +60,11 @@ fn run(options: Options) {
     every shipments.correct returned correction { io.printed() == correction.text }
   }
 
+  // Replacing a parcel is allowed just if the agent asked for it.
+  claim before shipments.correct(_, _, _, is_allowed) {
+    options.command is :backward(_, _, _, flags) and is_allowed == flags.allow_replace
+  }
+
   // A run whose report couldn't be written doesn't pass for a success.
   claim if succeeds and not options.quiet { Stderr.write returned :done }
 

@@ -30,6 +30,9 @@ test "a file that can't be used is named, with exit code 2" with scenarios {
     expect run_command("forward m.map x") == failed(2, "x: no such file or folder")
     write_file("x", `{"id": }`)
     expect run_command("forward m.map x") == failed(2, "x:1:8: expected a JSON value")
+    expect run_command("backward m.map x in.json") == failed(2, "x:1:8: expected a JSON value")
+    expect run_command("backward m.map in.json x") == failed(2, "x:1:8: expected a JSON value")
+    expect run_command("backward m.map in.json") is CommandResult { exit_code: 2, stdout: "", .. }
     write_file("x", "rename")
     expect run_command("forward x in.json") == failed(2, "x:1:7: expected a field's name")
     write_file("x", "rename a -> c\nrename b -> c")
