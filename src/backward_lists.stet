@@ -93,6 +93,7 @@ fn merge_parcels(
       is_merged(matching, originals, wanted.key_at(i), wanted.value_at(i), item)
     }
 
+    // The changes so far tell of the parcels that have come and gone among these, at any depth.
     invariant notes_items(old changes, changes, matching, originals, wanted, items)
 
     key = wanted.key_at(index)
