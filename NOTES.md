@@ -13,9 +13,13 @@
 2. An accepted correction, mapped forward again, gives exactly the corrected record.
 3. An edit that can't be carried back is refused, and no record is printed.
 4. A field of the customer's that the mapping doesn't mention is never lost or changed, unless its
-   whole parcel is removed.
+   whole parcel is removed. Nor is data on the way to a mapped field, though a null there may become
+   a record.
 5. A parcel keeps its own hidden fields wherever it's moved, and never gets another parcel's.
-6. Every change to the customer's record is reported, with the pieces that handled it.
+6. Every change to the customer's record is reported, with the pieces that handled it. A customer
+   who follows the report ends up with the printed record.
+7. An edit that both removes and adds parcels is refused without `--allow-replace`, and no other edit
+   needs it.
 
 ## Other rules
 - Files are UTF-8, with or without a byte-order mark. A record is rejected if it repeats a name, has
@@ -37,3 +41,4 @@
 - Only the first problem with an edit is reported, and none of that edit is carried back.
 - Changes are listed in the mapping's order. A parcel is added at the end of its list, and a reorder
   follows if it belongs elsewhere.
+- Values in the report are JSON. A control character or a direction mark is written as `\uXXXX`.

@@ -76,20 +76,33 @@ NOTES.md has the finer rules.
 
 ## What's proved, and what's tested
 
-Proved for every mapping and record, in runs that don't crash:
+Proved for every mapping and record, in runs that don't crash. The proofs start from the mapping that
+was parsed and the records that were read, and end at the merged record, before it's written.
 
 - If the edited record holds the same data that forward made, the result is the original file, byte
   for byte (src/shipments.stet).
-- The record that an accepted correction makes, mapped forward again, gives exactly the corrected
-  record (src/backward.stet).
-- That record has every hidden field as it was. Each parcel in it, at any depth, has the hidden fields
-  of the original parcel with its key, and a new parcel has none (src/hidden.stet).
-- A refused edit prints no record (src/main.stet).
+- The merged record, mapped forward again, gives exactly the corrected record (src/backward.stet).
+- It has every hidden field as it was. Each parcel in it, at any depth, has the hidden fields of the
+  original parcel with its key, and a new parcel has none (src/hidden.stet).
+- The customer's data on the way to a mapped field, such as `a` under `rename a.b -> x`, is kept too.
+  A record stays a record, a null may become one, and anything else is just as it was.
+- Without `--allow-replace`, no accepted correction both loses a parcel and gains one, in any lists at
+  any depth. One that doesn't do both never needs the flag (src/replacement.stet).
+- A split cuts at the first separators, or with `on last` at the last ones (src/splitting.stet).
+- A refused edit prints no record, and a run whose report couldn't be written fails (src/main.stet).
 
-Checked on every correction: the text to be printed is read again, mapped forward and compared with
-the edited record.
+Checked on every correction: the text to be printed is read again. It has to hold just the merged
+record's data, hidden fields included, and to map forward to the edited record. If it didn't, the
+program would crash and print no record.
 
-Only tested: reading and writing JSON, and so that hidden fields get from the file to the merge and
-out again as they were written; parsing mappings; that fair edits are accepted; the refusal of what
-may be a changed key; and that the report lists every change with its pieces. The tests include a
-model of one mapping, random mappings, and a record of 100,000 parcels.
+Only tested:
+
+- Reading and writing JSON. That includes that the reader misses none of the original's fields, that
+  hidden ones keep their spacing and escapes, and that what forward prints can be read back.
+- Parsing mappings, that each file is used in its right role, and the exit codes.
+- That fair edits are accepted, and that an original which doesn't fit its mapping is rejected.
+- That the report is complete and true. Under random mappings, with matches inside matches, a test
+  follows the report's text as a customer would. It has to end up with the printed record, and each
+  change has to name the right pieces (src/reports.tests).
+
+The tests also have a model of one mapping, and a record of 100,000 parcels.
