@@ -56,3 +56,9 @@ test "a match maps its key itself" {
     == "1: the customer's id overlaps id on line 1"
   expect problem(`match a by id -> x by code { rename a -> x }`) == "none"
 }
+
+test "the limit on a path's depth counts the matches around it" {
+  block = "match a{".a".repeat(599)} by id -> x by id \{"
+  expect problem(block + "}") == "none"
+  expect problem(block + block + "}}").ends_with("nested more than 1000 levels deep")
+}
