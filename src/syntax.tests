@@ -1,3 +1,5 @@
+import random
+
 fn problem(text: Str) -> Text {
   _ = parse(text) catch e {
     return match e {
@@ -61,4 +63,34 @@ test "the limit on a path's depth counts the matches around it" {
   block = "match a{".a".repeat(599)} by id -> x by id \{"
   expect problem(block + "}") == "none"
   expect problem(block + block + "}}").ends_with("nested more than 1000 levels deep")
+  expect problem(block.replace("id ->", "id{".a".repeat(399)} ->") + "}")
+    .ends_with("nested more than 1000 levels deep")
+}
+
+// Each mapping is a chain of nests and matches, whose deepest field is near the limit.
+test "a mapping is accepted just if a record with all its fields can be read" (seed: u64) {
+  var rng = random.new(seed), mapping = "", blocks = 0, opening = "", closing = ""
+  var names_left = 990 + rng.below(15)
+  while names_left > 0 {
+    size = 1 + rng.below(names_left)
+    names_left -= size
+    path = "a" + ".a".repeat(size - 1)
+    opening.add(`{"a":`.repeat(size))
+    closing = "}".repeat(size) + closing
+    if names_left == 0 {
+      mapping.add("rename {path} -> x")
+    } else if rng.below(3) == 0 {
+      mapping.add("nest {path} -> x \{")
+      blocks += 1
+    } else {
+      mapping.add("match {path} by id -> x by id \{")
+      blocks += 1
+      opening.add("[")
+      closing = "]" + closing
+    }
+  }
+
+  record_problem = reading.read_document("{opening}1{closing}").after catch e { e.message }
+  found = problem(mapping + "}".repeat(blocks))
+  expect if record_problem.is_empty() { found == "none" } else { found.ends_with(record_problem) }
 }
