@@ -24,8 +24,9 @@
 ## Other rules
 - Files are UTF-8, with or without a byte-order mark. A record is rejected if it repeats a name, has
   half of a surrogate pair, or nests more than 1,000 levels deep. That limit protects the stack, and
-  applies to mappings and corrections too. Forward exits with 2 if the carrier's record would be past
-  it, since that couldn't be sent back.
+  applies to corrections too. A mapping is rejected if it names a field of the customer's that's past
+  it, counting the matches around it. Forward exits with 2 if the carrier's record would be past it,
+  since that couldn't be sent back.
 - An original doesn't fit its mapping, in either direction, if it has a code that isn't in the table,
   anything but text to split, or a list whose parcels can't be told apart. The exit code is 2.
 - A key is text or a number, and is compared exactly: 1, 1.0 and "1" are three keys.

@@ -6,7 +6,11 @@ import ./reading { max_nesting }
 import ./splitting { Separator, Split }
 import ./values { Scalar }
 
-type Parser { input: Scanner, lines: LineIndex }
+type Parser {
+  input: Scanner,
+  lines: LineIndex,
+  parcel_depth: Int = 0,  // How deep the current match's parcels are in the customer's record.
+}
 
 pub fn parse(text: Str) -> Mapping fails scan.ParseError | Clash {
   var input = scan.new(text, scan.Comments { line: "#" })
@@ -102,6 +106,8 @@ fn Parser.split(edit self, base: [Text]) -> Rule {
 fn Parser.matching(edit self, base: [Text]) -> Rule {
   line = @lines.line_at(@input.offset())
   source = @path(base)
+  outer_depth = @parcel_depth
+  @parcel_depth += source.size + 1
   @expect_keyword("by")
   customer_key = @path([])
   @input.expect_token("->")
@@ -111,6 +117,7 @@ fn Parser.matching(edit self, base: [Text]) -> Rule {
   @input.expect_token("\{")
   key_piece = Piece { line, rule: :link(customer_key, :rename(carrier_key)) }
   pieces = [key_piece] + @rest_of_block([])
+  @parcel_depth = outer_depth
   :link(source, :parcels(Matching { customer_key, target, carrier_key, pieces }))
 }
 
@@ -127,7 +134,7 @@ fn Parser.rest_of_block(edit self, base: [Text]) -> List<Piece> {
 fn Parser.path(edit self, base: [Text]) -> FieldPath {
   var names: List<Text> = base + [@name()]
   while @input.eat_token(".") { names.push(@name()) }
-  if names.size > max_nesting { fail reading.too_deep(@input) }
+  if @parcel_depth + names.size > max_nesting { fail reading.too_deep(@input) }
   names
 }
 

@@ -61,7 +61,7 @@ test "a match maps its key itself" {
 
 test "the limit on a path's depth counts the matches around it" {
   block = "match a{".a".repeat(599)} by id -> x by id \{"
-  expect problem(block + "}") == "none"
+  expect problem(block + "} rename b{".b".repeat(999)} -> y") == "none"
   expect problem(block + block + "}}").ends_with("nested more than 1000 levels deep")
   expect problem(block.replace("id ->", "id{".a".repeat(399)} ->") + "}")
     .ends_with("nested more than 1000 levels deep")
