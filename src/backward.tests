@@ -66,6 +66,7 @@ test "data on the way to an absent field is left alone" {
 
 test "a correction that would be too deep to read is refused" {
   edited = `{"x":` + "[".repeat(1000) + "]".repeat(1000) + "}"
+  expect read_document(merged("rename a -> x", `{}`, edited)).record.fields.has("a")
   expect merged("rename a.b -> x", `{}`, edited)
     == "the edit is refused: the customer's record would be unreadable: "
       + "this is nested more than 1000 levels deep"

@@ -93,7 +93,7 @@ fn run_forward(mapping: Mapping, original: cli.File) -> Output {
   }
 
   // A nest adds a level, and backward has to be able to read whatever forward prints.
-  if not mapped.carrier.all((_, value) => reading.is_readable(value)) {
+  if not reading.is_readable(mapped.carrier) {
     reason = "the carrier's record would be nested more than {reading.max_nesting} levels deep"
     fail Failure.bad_input("{original.text()}: {reason}")
   }

@@ -33,12 +33,14 @@ pub fn too_deep(input: Scanner) -> scan.ParseError {
   input.error("this is nested more than {max_nesting} levels deep")
 }
 
-// Whether a value with this many levels left for it is shallow enough to be read back.
-pub fn is_readable(value: Value, levels: Int = max_nesting) -> Bool {
+// Whether a record with these fields is shallow enough to be read back.
+pub fn is_readable(fields: Fields) -> Bool { fields.all((_, field) => fits(field, max_nesting)) }
+
+fn fits(value: Value, levels: Int) -> Bool {
   levels > 0 and match value {
     :scalar(_, _) => true
-    :list(items, _) => items.all(item => is_readable(item, levels - 1))
-    :record(record) => record.fields.all((_, field) => is_readable(field, levels - 1))
+    :list(items, _) => items.all(item => fits(item, levels - 1))
+    :record(record) => record.fields.all((_, field) => fits(field, levels - 1))
   }
 }
 

@@ -1,5 +1,4 @@
 // Both directions of a mapping, on the text of a customer's file.
-import scan
 import ./backward { Change, Merged, Refusal }
 import ./forward { Mapped }
 import ./hidden { keeps_hidden }
@@ -49,6 +48,7 @@ pub fn correct(
 
   Draft { document, changes } = merge(mapping, original, edited)
   if not allow_replace { refuse_replacement(changes) }
+  refuse_too_deep(document.record)
 
   // Reading and writing JSON aren't proved, so check the very text that will be printed.
   text = writing.document_text(document)
@@ -89,7 +89,10 @@ fn merge(mapping: Mapping, original: Str, take edited: Record) -> Draft {
 
 // This takes the record that was written, so that only one of the two stays in memory.
 fn read_back(text: Str, take written: Record) -> Record {
-  Document { record, .. } = read_document(text) catch error { fail unreadable(error) }
+  Document { record, .. } = read_document(text) catch _ {
+    panic("a correction's text can't be read")
+  }
+
   if not are_same_fields(record.fields, written.fields) {
     panic("a correction's text doesn't hold the merged record")
   }
@@ -111,6 +114,10 @@ fn refuse_replacement(changes: [Change]) {
 }
 
 // An edited value that's within the limit on nesting can be past it in the customer's layout.
-fn unreadable(error: scan.ParseError) -> Refusal {
-  Refusal { place: Place {}, reason: "the customer's record would be unreadable: {error.message}" }
+fn refuse_too_deep(customer: Record) {
+  if reading.is_readable(customer.fields) { return }
+
+  reason = "the customer's record would be unreadable: "
+    + "this is nested more than {reading.max_nesting} levels deep"
+  fail Refusal { place: Place {}, reason }
 }
