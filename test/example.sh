@@ -46,3 +46,13 @@ if [ -w /dev/full ]; then
   "$PROGRAM" backward acme.map order.json corrected.json > printed 2> /dev/full || code=$?
   test "$code" = 3
 fi
+
+# So does a reader that leaves early. The record is too long for a pipe to hold.
+awk 'BEGIN { printf "{\"order_no\": \""; for (i = 0; i < 1000000; i++) printf "long"; print "\"}" }' > long.json
+{
+  code=0
+  "$PROGRAM" forward acme.map long.json 2> printed || code=$?
+  echo "$code" > code
+} | true
+test "$(cat code)" = 3
+grep -q '^shipmap: the output is incomplete' printed
