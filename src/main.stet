@@ -74,7 +74,7 @@ fn run(options: Options) {
       run_backward(load_mapping(mapping), original, load_record(edited), flags)
   }
 
-  io.with_stdout(add => add(output.record)) catch e {
+  io.write_stdout(output.record) catch e {
     fail Failure.lost_output("the output is incomplete: {e}")
   }
 
