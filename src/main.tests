@@ -117,3 +117,13 @@ test "forward prints no record that's too deep to be sent back" with scenarios {
       == failed(2, "in.json: the carrier's record would be nested more than 1000 levels deep")
   })
 }
+
+test "a value in a refusal is JSON too" with scenarios {
+  with_tool(() => {
+    write_file("m.map", `translate id -> ref { "A1" -> "EXP\u200f" }`)
+    write_file("edited.json", `{"ref": "EXP"}`)
+    message = `ref is refused by translate (line 1): "EXP" isn't one of the table's codes`
+    expect run_command("backward m.map in.json edited.json")
+      == failed(1, message + ` ["EXP\u200f"]`)
+  })
+}
