@@ -1,4 +1,5 @@
 // These tests run the real main on a simulated machine.
+import json
 import server/scenarios { CommandResult, run_command, write_file }
 
 const original = `{"id":"A1",  "note":"caf\u00e9"}`
@@ -126,4 +127,39 @@ test "a value in a refusal is JSON too" with scenarios {
     expect run_command("backward m.map in.json edited.json")
       == failed(1, message + ` ["EXP\u200f"]`)
   })
+}
+
+test "whatever the message, a name or a value in it is JSON that's safe on a terminal" (
+  first: u8,
+  second: u8,
+) with scenarios {
+  // These cover the control characters, the line separators and the direction marks.
+  odd = "-{Char(first)}{Char.of(0x2000 + u32(second)) else panic("it's a character")}"
+  cases: List<(Text, Text, Text?)> = [
+    (`rename ODD -> x`, `{}`, none),
+    (`rename a -> x`, `{}`, `{"x": ODD}`),
+    (`rename a -> x`, `{}`, `{ODD: 1}`),
+    (`rename a -> x`, `{ODD: 1, ODD: 2}`, none),
+    (`rename a -> ODD  rename b -> ODD`, `{}`, none),
+    (`translate a -> x {}`, `{"a": ODD}`, none),
+    (`translate a -> x {}`, `{}`, `{"x": ODD}`),
+    (`match a by id -> x by id {}`, `{}`, `{"x": [{"id": ODD}, {"id": ODD}]}`),
+  ]
+  with_tool(
+    () => for (mapping, customer, edited) in cases {
+      write_file("m.map", mapping.replace("ODD", json.quote(odd)))
+      write_file("in.json", customer.replace("ODD", json.quote(odd)))
+      var command = "forward m.map in.json"
+      if edited is some(text) {
+        write_file("edited.json", text.replace("ODD", json.quote(odd)))
+        command = "backward m.map in.json edited.json"
+      }
+
+      message = run_command(command).stderr
+      expect not message.char_list().any(c => c != '\n' and c.is_unsafe_to_print())
+      var input = scan.new(message)
+      _ = input.eat_until('"')
+      expect reading.read_text(edit input) == odd
+    }
+  )
 }
