@@ -42,4 +42,5 @@
 - Only the first problem with an edit is reported, and none of that edit is carried back.
 - Changes are listed in the mapping's order. A parcel is added at the end of its list, and a reorder
   follows if it belongs elsewhere.
-- Values in the report are JSON. A control character or a direction mark is written as `\uXXXX`.
+- Values in the report and in error messages are JSON, so a control character or a direction mark is
+  escaped, as in `\u200f`.

@@ -44,7 +44,8 @@ fn main() -> u8 {
       :lost_output(message) => (3, message)
     }
 
-    io.print_error("shipmap: {message}")
+    // If this is lost too, the exit code still tells of the failure.
+    _ = Stderr.write(reports.printable(["shipmap: {message}"]))
     return u8(exit_code)
   }
 

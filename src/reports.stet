@@ -4,8 +4,8 @@ import ./field_paths { path_text }
 import ./forward { Misfit, Step }
 import ./writing { one_line, scalar_text }
 
-// A character that's unsafe on a terminal can only be inside quotes here. It gets JSON's own
-// escape, so that the customer can copy a value from the report into their file.
+// A character that's unsafe on a terminal gets JSON's own escape, so that a value can be copied
+// from a report or a refusal into a file.
 pub fn printable(lines: [Text]) -> Text {
   var out = ""
   for line in lines {
