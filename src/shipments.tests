@@ -1,4 +1,5 @@
 import random
+import tasks
 import ./reports
 import ./samples { any_sample, inventory, tree }
 import ./syntax
@@ -167,4 +168,24 @@ test "under any mapping, just an edit that both removes and adds parcels needs t
       expect outcome.starts_with("one parcel is removed and another added")
     }
   }
+}
+
+// Maps a record forward, and carries back an edit of each "old" to "new", in 32 MB of memory.
+fn corrected_in_little_memory(mapping_text: Str, original: Str) -> Text {
+  tasks.isolated(limits: tasks.Limits { memory: 32 << 20 }, () => {
+    mapping = syntax.parse(mapping_text)
+    sent = writing.indented(convert(mapping, original).carrier)
+    correct(mapping, original, read_document(sent.replace("old", "new")).record).text
+  })
+}
+
+fn boxes_of_items(box_id: Str, count: Size) -> Text {
+  items = List.filled_by(count, id => "\{\"id\": {id}, \"state\": \"old\"}").join(", ")
+  "\{\"boxes\": [\{\"id\": \"{box_id}\", \"items\": [{items}]}]}"
+}
+
+test "a parcel's key isn't stored again for each item in it" {
+  mapping = `match boxes by id -> x by id { match items by id -> y by id { rename state -> z } }`
+  original = boxes_of_items("k".repeat(50_000), 2000)
+  expect corrected_in_little_memory(mapping, original) == original.replace("old", "new")
 }
