@@ -189,3 +189,19 @@ test "a parcel's key isn't stored again for each item in it" {
   original = boxes_of_items("k".repeat(50_000), 2000)
   expect corrected_in_little_memory(mapping, original) == original.replace("old", "new")
 }
+
+test "no name, key or value that's written once takes memory for each item" {
+  long = each("LIST", "LABEL", "KEY", "WAY", "ITEMS", "HIDDEN", "NEST", "TARGET", "CODE")
+  mapping = `
+    nest -> NEST {
+      match LIST by LABEL -> TARGET by CODE {
+        match WAY.ITEMS by id -> y by id { rename state -> z }
+      }
+    }
+    `
+  items = List.filled_by(2000, id => "\{\"id\": {id}, \"state\": \"old\"}").join(", ")
+  record = `{"LIST": [{"LABEL": "KEY", "note": "HIDDEN", "WAY": {"ITEMS": [` + items + "]}}]}"
+  original = record.replace(long, "k".repeat(50_000))
+  expect corrected_in_little_memory(mapping.replace(long, "k".repeat(50_000)), original)
+    == original.replace("old", "new")
+}
