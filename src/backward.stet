@@ -57,7 +57,7 @@ pub fn run(mapping: Mapping, take customer: Record, edited: Fields) -> Merged {
   }
 
   var changes = List<Change>()
-  merge_block(mapping.pieces, edit customer, edited, Place {}, edit changes)
+  merge_block(mapping.pieces, edit customer, edited, Place.top(), edit changes)
   Merged { customer, changes }
 }
 

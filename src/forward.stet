@@ -24,7 +24,7 @@ pub fn run(mapping: Mapping, customer: Record) -> Mapped {
   }
 
   var steps = List<Step>()
-  carrier = map_block(mapping.pieces, customer, Place {}, edit steps)
+  carrier = map_block(mapping.pieces, customer, Place.top(), edit steps)
   Mapped { carrier, steps }
 }
 

@@ -2,8 +2,8 @@
 import cli
 import io
 import scan
-import ./backward { Refusal }
-import ./forward { Misfit }
+import ./backward { Change, Refusal }
+import ./forward { Misfit, Step }
 import ./mappings { Clash, Mapping }
 import ./reading
 import ./reports
@@ -33,7 +33,17 @@ Options is cli.Cli { quiet as "-q --quiet", command as "COMMAND" }
 // The ways that a run can fail. Each holds the message for the user.
 type Failure = refused(Text) | bad_input(Text) | lost_output(Text)
 
-data Output { record: Text, report: List<Text> }
+data Output { record: Text, report: Report }
+
+// A report can be far longer than its record, so it's put into words only if it will be printed.
+type Report = steps(List<Step>) | changes(List<Change>)
+
+fn Report.lines(self) -> List<Text> {
+  match self {
+    :steps(steps) => steps.map(reports.step_line)
+    :changes(changes) => reports.change_lines(changes)
+  }
+}
 
 fn main() -> u8 {
   options = cli.read<Options>("shipmap") catch e { return cli.report(e) }
@@ -79,7 +89,7 @@ fn run(options: Options) {
     fail Failure.lost_output("the output is incomplete: {e}")
   }
 
-  if not options.quiet and Stderr.write(reports.printable(output.report)) is :failed(_) {
+  if not options.quiet and Stderr.write(reports.printable(output.report.lines())) is :failed(_) {
     fail Failure.lost_output("the report is incomplete")
   }
 }
@@ -99,7 +109,7 @@ fn run_forward(mapping: Mapping, original: cli.File) -> Output {
     fail Failure.bad_input("{original.text()}: {reason}")
   }
 
-  Output { record: writing.indented(mapped.carrier), report: mapped.steps.map(reports.step_line) }
+  Output { record: writing.indented(mapped.carrier), report: :steps(mapped.steps) }
 }
 
 fn run_backward(mapping: Mapping, original: cli.File, edited: Record, flags: Backward) -> Output {
@@ -112,7 +122,7 @@ fn run_backward(mapping: Mapping, original: cli.File, edited: Record, flags: Bac
     }
   }
 
-  Output { record: correction.text, report: reports.change_lines(correction.changes) }
+  Output { record: correction.text, report: :changes(correction.changes) }
 }
 
 fn load_mapping(file: cli.File) -> Mapping {

@@ -25,7 +25,7 @@ pub fn printable(lines: [Text]) -> Text {
 
 pub fn step_line(step: Step) -> Text {
   link = if step.is_absent { "is absent, so there's no" } else { "->" }
-  "{step.place.customer} {link} {step.place.carrier}, by {step.place.pieces}"
+  "{step.place.customer()} {link} {step.place.carrier()}, by {step.place.pieces()}"
 }
 
 pub fn change_lines(changes: [Change]) -> List<Text> {
@@ -34,14 +34,14 @@ pub fn change_lines(changes: [Change]) -> List<Text> {
   var lines: List<Text> = ["{changes.size.with_noun("change", "changes")} for the customer:"]
   for change in changes {
     lines.push("  {instruction(change)}")
-    lines.push("    for {change.place.carrier}, by {change.place.pieces}")
+    lines.push("    for {change.place.carrier()}, by {change.place.pieces()}")
   }
 
   lines
 }
 
 fn instruction(change: Change) -> Text {
-  field = change.place.customer
+  field = change.place.customer()
   match change.action {
     :add(value) => "add {field} as {one_line(value)}"
     :remove(value) => "remove {field}, which was {one_line(value)}"
@@ -55,12 +55,12 @@ fn instruction(change: Change) -> Text {
 }
 
 pub fn refusal_line(refusal: Refusal) -> Text {
-  place = refusal.place
-  field = if place.carrier.is_empty() { "the edit" } else { place.carrier[..] }
-  pieces = if place.pieces.is_empty() { "" } else { " by {place.pieces}" }
-  "{field} is refused{pieces}: {refusal.reason}"
+  (carrier, pieces) = (refusal.place.carrier(), refusal.place.pieces())
+  field = if carrier.is_empty() { "the edit" } else { carrier[..] }
+  by_pieces = if pieces.is_empty() { "" } else { " by {pieces}" }
+  "{field} is refused{by_pieces}: {refusal.reason}"
 }
 
 pub fn misfit_line(misfit: Misfit) -> Text {
-  "{misfit.place.customer} doesn't fit {misfit.place.pieces}: {misfit.reason}"
+  "{misfit.place.customer()} doesn't fit {misfit.place.pieces()}: {misfit.reason}"
 }

@@ -119,5 +119,5 @@ fn refuse_too_deep(customer: Record) {
 
   reason = "the customer's record would be unreadable: "
     + "this is nested more than {reading.max_nesting} levels deep"
-  fail Refusal { place: Place {}, reason }
+  fail Refusal { place: Place.top(), reason }
 }
