@@ -86,6 +86,8 @@ was parsed and the records that were read, and end at the merged record, before 
   original parcel with its key, and a new parcel has none (src/hidden.stet).
 - The customer's data on the way to a mapped field, such as `a` under `rename a.b -> x`, is kept too.
   A record stays a record, a null may become one, and anything else is just as it was.
+- A customer's code stays unless its translation is edited, and a null under `split` or `match` stays
+  unless it's filled in. A renamed or split value that holds the same data isn't respelled.
 - Without `--allow-replace`, no accepted correction both loses a parcel and gains one, in any lists at
   any depth. One that doesn't do both never needs the flag (src/replacement.stet).
 - A split cuts at the first separators, or with `on last` at the last ones (src/splitting.stet).

@@ -3,7 +3,8 @@ import json
 import ./field_paths { FieldPath, name_text }
 import ./forward { Misfit }
 import ./hidden {
-  have_same_hidden, keeps_hidden, keeps_the_way, lists_keep_hidden, parcels_keep_hidden,
+  field_keeps_hidden, have_same_hidden, keeps_hidden, keeps_the_way, keeps_hidden_inside,
+  parcels_keep_hidden,
 }
 import ./mappings {
   Codes, Conversion, Mapping, Matching, Piece, is_reversible, is_reversible_inside,
@@ -92,7 +93,7 @@ fn merge_block(
     invariant every i in 0..index { shows(pieces[i], customer, edited) }
     invariant have_same_hidden(pieces[..index], old customer, customer)
     invariant keeps_the_way(pieces[..index], old customer, customer)
-    invariant every i in 0..index { lists_keep_hidden(pieces[i], old customer, customer) }
+    invariant every i in 0..index { keeps_hidden_inside(pieces[i], old customer, customer) }
     invariant notes_block(old changes, changes, pieces[..index], old customer, customer)
 
     spec before = customer
@@ -103,11 +104,11 @@ fn merge_block(
       meaning.shows_the_same(pieces[i], before, customer, edited)
     }
 
-    prove every i in 0..index { lists_keep_hidden(pieces[i], old customer, customer) } by {
-      hidden.lists_still_keep_hidden(pieces[i], old customer, before, old customer, customer)
+    prove every i in 0..index { keeps_hidden_inside(pieces[i], old customer, customer) } by {
+      hidden.still_keeps_hidden_inside(pieces[i], old customer, before, old customer, customer)
     }
 
-    proof hidden.lists_still_keep_hidden(piece, before, customer, old customer, customer)
+    proof hidden.still_keeps_hidden_inside(piece, before, customer, old customer, customer)
 
     proof compare_earlier(pieces[..index], old customer, before, customer)
     proof replacement.lists_compare_the_same(piece, before, customer, old customer, customer)
@@ -125,7 +126,7 @@ fn merge_piece(
   claim if succeeds { shows(piece, customer, edited) }
   claim if succeeds { have_same_hidden([piece], old customer, customer) }
   claim if succeeds { keeps_the_way([piece], old customer, customer) }
-  claim if succeeds { lists_keep_hidden(piece, old customer, customer) }
+  claim if succeeds { keeps_hidden_inside(piece, old customer, customer) }
   claim if succeeds {
     notes_block(old changes, changes, [piece], old customer, customer)
   }
@@ -170,7 +171,7 @@ fn convert_back(
 ) -> Value? {
   proved require if conversion is :parcels(matching) { is_reversible(matching.pieces) }
   claim if succeeds { converts_to(conversion, result, edited) }
-  claim if succeeds and conversion is :parcels(list) { parcels_keep_hidden(list, was, result) }
+  claim if succeeds { field_keeps_hidden(conversion, was, result) }
   claim if succeeds {
     if conversion is :parcels(list) {
       notes_list(old changes, changes, list, was, result)

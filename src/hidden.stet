@@ -1,17 +1,17 @@
 // What it means to keep the customer's hidden fields, for proofs. A field is hidden if no piece
 // maps it, a field inside it or one around it.
 import ./field_paths { survives, value_at }
-import ./mappings { Matching, Piece, ignores, is_outside }
+import ./mappings { Codes, Conversion, Matching, Piece, ignores, is_outside }
 import ./meaning { look_the_same }
 import ./parcels { key_in }
-import ./values { Record, Value }
+import ./values { Record, Value, alike }
 
 // Every hidden field is just as it was, and so is any data on the way to a mapped field. That goes
 // for both the record and its parcels at any depth.
 pub spec fn keeps_hidden(pieces: [Piece], was: Record, now: Record) -> Bool {
   have_same_hidden(pieces, was, now)
     and keeps_the_way(pieces, was, now)
-    and every piece in pieces { lists_keep_hidden(piece, was, now) }
+    and every piece in pieces { keeps_hidden_inside(piece, was, now) }
 }
 
 pub spec fn have_same_hidden(pieces: [Piece], a: Record, b: Record) -> Bool {
@@ -29,14 +29,37 @@ pub spec fn keeps_the_way(pieces: [Piece], was: Record, now: Record) -> Bool {
   }
 }
 
-pub spec fn lists_keep_hidden(piece: Piece, was: Record, now: Record) -> Bool {
+pub spec fn keeps_hidden_inside(piece: Piece, was: Record, now: Record) -> Bool {
   match piece.rule {
-    :nest(_, pieces) => every inner in pieces { lists_keep_hidden(inner, was, now) }
-    :link(source, :parcels(matching)) => {
-      parcels_keep_hidden(matching, value_at(was, source), value_at(now, source))
+    :nest(_, pieces) => every inner in pieces { keeps_hidden_inside(inner, was, now) }
+    :link(source, conversion) => {
+      field_keeps_hidden(conversion, value_at(was, source), value_at(now, source))
     }
-    :link(_, :rename(_) | :translate(_, _) | :split(_)) => true
   }
+}
+
+// A mapped field can hide something too: how it's spelled, which of several codes it has, or that
+// it's null and not absent. It never changes in a way that the carrier couldn't see.
+pub spec fn field_keeps_hidden(conversion: Conversion, was: Value?, now: Value?) -> Bool {
+  match conversion {
+    :rename(_) => identical(was, now) or not hold_same_data(was, now)
+    :translate(_, codes) => identical(was, now) or not share_translation(codes, was, now)
+    :split(_) => identical(was, now) or not (hold_same_data(was, now) or are_blank(was, now))
+    :parcels(matching) =>
+      (identical(was, now) or not are_blank(was, now)) and parcels_keep_hidden(matching, was, now)
+  }
+}
+
+spec fn hold_same_data(a: Value?, b: Value?) -> Bool {
+  a is some(x) and b is some(y) and alike(x, y)
+}
+
+spec fn are_blank(a: Value?, b: Value?) -> Bool {
+  a is none | some(:scalar(:null, _)) and b is none | some(:scalar(:null, _))
+}
+
+spec fn share_translation(codes: Codes, a: Value?, b: Value?) -> Bool {
+  a is some(:scalar(x, _)) and b is some(:scalar(y, _)) and codes.get(x) == codes.get(y)
 }
 
 // Each parcel has the hidden fields of the original with its key, wherever that was in the list.
@@ -55,13 +78,21 @@ pub spec fn original_of(parcel: Value, list: Value?, key_path: [Text]) -> Record
   if found is some(:record(original)) { original } else { Record {} }
 }
 
-pub proof fn lists_still_keep_hidden(piece: Piece, a: Record, b: Record, was: Record, now: Record) {
-  require lists_keep_hidden(piece, a, b), look_the_same(piece, a, was), look_the_same(piece, b, now)
-  claim lists_keep_hidden(piece, was, now)
+pub proof fn still_keeps_hidden_inside(
+  piece: Piece,
+  a: Record,
+  b: Record,
+  was: Record,
+  now: Record,
+) {
+  require keeps_hidden_inside(piece, a, b),
+    look_the_same(piece, a, was),
+    look_the_same(piece, b, now)
+  claim keeps_hidden_inside(piece, was, now)
 
   if piece.rule is :nest(_, pieces) {
-    prove every inner in pieces { lists_keep_hidden(inner, was, now) } by {
-      lists_still_keep_hidden(inner, a, b, was, now)
+    prove every inner in pieces { keeps_hidden_inside(inner, was, now) } by {
+      still_keeps_hidden_inside(inner, a, b, was, now)
     }
   }
 }
