@@ -91,7 +91,8 @@ was parsed and the records that were read, and end at the merged record, before 
 - Without `--allow-replace`, no accepted correction both loses a parcel and gains one, in any lists at
   any depth. One that doesn't do both never needs the flag (src/replacement.stet).
 - A split cuts at the first separators, or with `on last` at the last ones (src/splitting.stet).
-- A refused edit prints no record, and a run whose report couldn't be written fails (src/main.stet).
+- Backward succeeds only by printing the text of an accepted correction. A refused edit prints no
+  record, and a run whose report couldn't be written fails (src/main.stet).
 
 Checked on every correction: the text to be printed is read again. It has to hold just the merged
 record's data, hidden fields included, and to map forward to the edited record. If it didn't, the

@@ -66,7 +66,8 @@ fn run(options: Options) {
   // A refused edit prints no record.
   claim if shipments.correct failed _ { fails and io.printed() == "" }
 
-  // What's printed for an accepted one is the text that was checked, and nothing else.
+  // Backward succeeds only by printing a correction that was checked, and nothing else.
+  claim if succeeds and options.command is :backward(_, _, _, _) { shipments.correct returned _ }
   claim if succeeds {
     every shipments.correct returned correction { io.printed() == correction.text }
   }
