@@ -179,14 +179,13 @@ fn corrected_in_little_memory(mapping_text: Str, original: Str) -> Text {
   })
 }
 
-fn boxes_of_items(box_id: Str, count: Size) -> Text {
-  items = List.filled_by(count, id => "\{\"id\": {id}, \"state\": \"old\"}").join(", ")
-  "\{\"boxes\": [\{\"id\": \"{box_id}\", \"items\": [{items}]}]}"
+fn many_items() -> Text {
+  List.filled_by(2000, id => "\{\"id\": {id}, \"state\": \"old\"}").join(", ")
 }
 
 test "a parcel's key isn't stored again for each item in it" {
   mapping = `match boxes by id -> x by id { match items by id -> y by id { rename state -> z } }`
-  original = boxes_of_items("k".repeat(50_000), 2000)
+  original = `{"boxes": [{"id": "` + "k".repeat(50_000) + `", "items": [` + many_items() + "]}]}"
   expect corrected_in_little_memory(mapping, original) == original.replace("old", "new")
 }
 
@@ -199,8 +198,8 @@ test "no name, key or value that's written once takes memory for each item" {
       }
     }
     `
-  items = List.filled_by(2000, id => "\{\"id\": {id}, \"state\": \"old\"}").join(", ")
-  record = `{"LIST": [{"LABEL": "KEY", "note": "HIDDEN", "WAY": {"ITEMS": [` + items + "]}}]}"
+  record =
+    `{"LIST": [{"LABEL": "KEY", "note": "HIDDEN", "WAY": {"ITEMS": [` + many_items() + "]}}]}"
   original = record.replace(long, "k".repeat(50_000))
   expect corrected_in_little_memory(mapping.replace(long, "k".repeat(50_000)), original)
     == original.replace("old", "new")
