@@ -4,9 +4,15 @@
 - SPEC.md names no format. Records are taken to be JSON objects, one in each file.
 - A parcel whose key was corrected looks just like one parcel removed and another added, which
   would drop its hidden fields. Such an edit is refused unless the agent passes `--allow-replace`.
-  So a key itself can't be corrected. Should there be a way to say that one key became another?
+  So a key itself can't be corrected. And if the desk swaps two parcels' keys, that's accepted as a
+  reorder with edits: the hidden fields follow the keys, and don't stay with the other data. Should
+  there be a way to say that one key became another?
+- An edited record that leaves out a list removes all its parcels, with their hidden fields. That's
+  reported, but needs no flag. Should it be refused unless the agent allows it?
 - When the desk picks a code that several of the customer's translate to, the first in the table is
-  carried back and reported. Should that be refused as ambiguous?
+  carried back. The report doesn't say that there was a choice. Should that be refused as ambiguous?
+- A comment in a mapping runs to the next LF. So in a file whose lines end in a lone CR, it hides all
+  the pieces after it. Should such a file be rejected?
 
 ## Rules that must always hold
 1. Sending back an unedited record gives the customer's original, byte for byte.
