@@ -163,3 +163,38 @@ test "whatever the message, a name or a value in it is JSON that's safe on a ter
     }
   )
 }
+
+test "a comment in a mapping ends at a lone CR" with scenarios {
+  with_tool(() => {
+    write_file("m.map", "# Acme\rrename a -> x\rrename b -> y\r")
+    write_file("in.json", `{"a": 1, "b": 2}`)
+    expect run_command("forward m.map in.json") == CommandResult {
+      stdout: "\{\n  \"x\": 1,\n  \"y\": 2\n}\n",
+      stderr: "a -> x, by rename (line 2)\nb -> y, by rename (line 3)\n",
+    }
+  })
+}
+
+test "reports, refusals and errors count each of a mapping's mixed line endings once"
+    with scenarios {
+  with_tool(() => {
+    write_file(
+      "m.map",
+      "rename a -> x # the reference\r\n\rrename c -> z # the weight\rrename b -> y\n",
+    )
+    write_file("in.json", `{"a": 1, "b": 2, "own": true}`)
+    write_file("edited.json", `{"x": 1, "y": 5}`)
+    expect run_command("backward m.map in.json edited.json") == CommandResult {
+      stdout: `{"a": 1, "b": 5, "own": true}`,
+      stderr: "1 change for the customer:\n  change b from 2 to 5\n    for y, by rename (line 4)\n",
+    }
+
+    write_file("m.map", "rename a -> x\n\r\r\ntranslate b -> y \{ 2 -> 3 }")
+    expect run_command("backward m.map in.json edited.json")
+      == failed(1, "y is refused by translate (line 4): 5 isn't one of the table's codes [3]")
+
+    write_file("m.map", "# Acme\r\nrename a -> x # the reference\r  bogus\r")
+    expect run_command("forward m.map in.json")
+      == failed(2, "m.map:3:3: expected a piece: rename, nest, translate, split or match")
+  })
+}
