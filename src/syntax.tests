@@ -94,3 +94,78 @@ test "a mapping is accepted just if a record with all its fields can be read" (s
   found = problem(mapping + "}".repeat(blocks))
   expect if record_problem.is_empty() { found == "none" } else { found.ends_with(record_problem) }
 }
+
+table Ending | characters: Str {
+  lf         | "\n"
+  crlf       | "\r\n"
+  cr         | "\r"
+}
+
+// Each line is given with the ending that comes before it, so the file's first line is empty.
+fn saved(lines: [(Ending, Text)]) -> Text {
+  var text = ""
+  for (ending, line) in lines {
+    // With nothing between them, a CR and an LF would be a single ending.
+    if ending == :lf and text.ends_with("\r") { text.add(" ") }
+    text.add(ending.characters + line)
+  }
+
+  text
+}
+
+// N stands for the line's number.
+table Line        | template: Str          | has_piece: Bool {
+  empty           | ""                     | false
+  blank           | " \t"                  | false
+  comment         | "# rename aN -> xN"    | false
+  piece           | "  rename aN -> xN"    | true
+  commented_piece | `rename aN -> xN # "é` | true
+}
+
+test "every piece is read, and is on its own line, however the lines end" (
+  drawn: List<(Ending, Line)>,
+) {
+  var lines = List<(Ending, Text)>(), pieces = List<Piece>()
+  for (ending, kind) in drawn {
+    line = lines.size + 2
+    lines.push((ending, kind.template.replace("N", "{line}")))
+    if kind.has_piece {
+      pieces.push(Piece { line, rule: :link(["a{line}"], :rename("x{line}")) })
+    }
+  }
+
+  expect parse(saved(lines)).pieces == pieces
+
+  lines.push((each(Ending.all), "  bogus"))
+  expect problem(saved(lines)).starts_with("{lines.size + 1}:3: expected a piece")
+}
+
+const every_piece = `
+  # Acme
+  rename "a\r\n" -> u
+
+  translate b -> v { # codes
+    "\r" -> 1,
+    null -> "é"
+  }
+  nest c -> w {
+    split d on last "\r" -> x, y
+    match e by id
+      -> z by code { rename f -> u }
+  }
+  `
+
+test "a mapping gives the same pieces or the same error, however its lines end" (seed: u64) {
+  var rng = random.new(seed), chars = every_piece.char_list()
+  for _ in 0..rng.below(3) {
+    stray: Char = try rng.choice(['\n', '\n', '#', '"', '\\', '}'])
+    chars.insert(rng.below(chars.size + 1), stray)
+  }
+
+  var lines = chars.map(c => "{c}").join("").lines().map(line => copy line)
+  if rng.below(3) == 0 { lines.push("rename b -> clash") }
+  plain = saved(lines.map(line => (Ending.lf, line)))
+  mixed = saved(lines.map(line => (Ending.all[rng.below(3)], line)))
+  expect problem(mixed) == problem(plain)
+  if problem(plain) == "none" { expect parse(mixed).pieces == parse(plain).pieces }
+}
