@@ -11,8 +11,6 @@
   reported, but needs no flag. Should it be refused unless the agent allows it?
 - When the desk picks a code that several of the customer's translate to, the first in the table is
   carried back. The report doesn't say that there was a choice. Should that be refused as ambiguous?
-- A comment in a mapping runs to the next LF. So in a file whose lines end in a lone CR, it hides all
-  the pieces after it. Should such a file be rejected?
 
 ## Rules that must always hold
 1. Sending back an unedited record gives the customer's original, byte for byte.
@@ -26,6 +24,7 @@
    who follows the report ends up with the printed record.
 7. An edit that both removes and adds parcels is refused without `--allow-replace`, and no other edit
    needs it.
+8. A mapping gives the same records, reports and errors, whichever line endings it was saved with.
 
 ## Other rules
 - Files are UTF-8, with or without a byte-order mark. A record is rejected if it repeats a name, has

@@ -62,7 +62,9 @@ The second command prints this. Each box still has its own shelf, which the carr
 | `translate a -> x { "air" -> 1 }` | Looks up a code, which is text, a number, true, false or null. | A code that isn't in the table |
 | `match a by id -> x by code { pieces }` | Maps each parcel of a list by the pieces, and renames its key. | A missing or repeated key |
 
-- A name with anything but ASCII letters, digits and `_` goes in double quotes. `#` begins a comment.
+- A name with anything but ASCII letters, digits and `_` goes in double quotes.
+- `#` begins a comment, which ends with its line. A line of a mapping ends at an LF, a CRLF or a lone
+  CR, and one file may mix them.
 - A field that no piece mentions is *hidden*. No two pieces may use the same field, on either side.
 - A field that's absent on one side is absent on the other, so an edit can add or remove one. A field
   that no piece makes is refused.
@@ -102,7 +104,8 @@ Only tested:
 
 - Reading and writing JSON. That includes that the reader misses none of the original's fields, that
   hidden ones keep their spacing and escapes, and that what forward prints can be read back.
-- Parsing mappings, that each file is used in its right role, and the exit codes.
+- Parsing mappings, whatever their line endings.
+- That each file is used in its right role, and the exit codes.
 - That fair edits are accepted, and that an original which doesn't fit its mapping is rejected.
 - That the report is complete and true. Under random mappings, with matches inside matches, a test
   follows the report's text as a customer would. It has to end up with the printed record, and each

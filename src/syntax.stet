@@ -12,7 +12,9 @@ type Parser {
   parcel_depth: Int = 0,  // How deep the current match's parcels are in the customer's record.
 }
 
-pub fn parse(text: Str) -> Mapping fails scan.ParseError | Clash {
+pub fn parse(as_saved: Str) -> Mapping fails scan.ParseError | Clash {
+  // To scan, only LF ends a comment or a line. Quoted text can't hold a bare CR, so it's unharmed.
+  text = as_saved.replace("\r\n", "\n").replace("\r", "\n")
   var input = scan.new(text, scan.Comments { line: "#" })
   _ = input.eat(reading.byte_order_mark)
   var parser = Parser { input, lines: LineIndex.new(text) }, pieces = List<Piece>()
