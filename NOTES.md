@@ -1,17 +1,5 @@
 # Notes
 
-## Open questions
-- SPEC.md names no format. Records are taken to be JSON objects, one in each file.
-- A parcel whose key was corrected looks just like one parcel removed and another added, which
-  would drop its hidden fields. Such an edit is refused unless the agent passes `--allow-replace`.
-  So a key itself can't be corrected. And if the desk swaps two parcels' keys, that's accepted as a
-  reorder with edits: the hidden fields follow the keys, and don't stay with the other data. Should
-  there be a way to say that one key became another?
-- An edited record that leaves out a list removes all its parcels, with their hidden fields. That's
-  reported, but needs no flag. Should it be refused unless the agent allows it?
-- When the desk picks a code that several of the customer's translate to, the first in the table is
-  carried back. The report doesn't say that there was a choice. Should that be refused as ambiguous?
-
 ## Rules that must always hold
 1. Sending back an unedited record gives the customer's original, byte for byte.
 2. An accepted correction, mapped forward again, gives exactly the corrected record.
@@ -25,8 +13,11 @@
 7. An edit that both removes and adds parcels is refused without `--allow-replace`, and no other edit
    needs it.
 8. A mapping gives the same records, reports and errors, whichever line endings it was saved with.
+9. Whenever a code is chosen for the customer from several, the report says so and names all the
+   others. It never says so otherwise.
 
 ## Other rules
+- Records are JSON objects, one in each file.
 - Files are UTF-8, with or without a byte-order mark. A record is rejected if it repeats a name, has
   half of a surrogate pair, or nests more than 1,000 levels deep. That limit protects the stack, and
   applies to corrections too. A mapping is rejected if it names a field of the customer's that's past
@@ -35,6 +26,11 @@
 - An original doesn't fit its mapping, in either direction, if it has a code that isn't in the table,
   anything but text to split, or a list whose parcels can't be told apart. The exit code is 2.
 - A key is text or a number, and is compared exactly: 1, 1.0 and "1" are three keys.
+- A key says which parcel is which. Swapping two keys is a reorder, and hidden fields follow the keys.
+- A key can't be corrected. That looks just like one parcel removed and another added, so it's refused
+  without `--allow-replace`, and with it the parcel loses its hidden fields.
+- An edit that leaves out a list removes it and its parcels, and that needs no flag. The report shows
+  each parcel whole.
 - `split` and `match` treat the customer's null as absent, and leave it unless the desk fills it in.
   To `rename` and `translate`, null is a value like any other.
 - Where separators overlap, `split` takes the one that begins first, and `on last` the one that ends
@@ -47,5 +43,9 @@
 - Only the first problem with an edit is reported, and none of that edit is carried back.
 - Changes are listed in the mapping's order. A parcel is added at the end of its list, and a reorder
   follows if it belongs elsewhere.
+- A code that's chosen from several gets a `chose` line after its change's `for` line. It names the
+  field in full, lists the other codes in the table's order, and doesn't count as a change.
+- An added parcel has a `chose` line for each choice inside it, at any depth. They follow the mapping's
+  order, and the parcels of an inner list come in that list's order.
 - Values in the report and in error messages are JSON, so a control character or a direction mark is
   escaped, as in `\u200f`.
