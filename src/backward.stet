@@ -6,9 +6,7 @@ import ./hidden {
   field_keeps_hidden, have_same_hidden, keeps_hidden, keeps_the_way, keeps_hidden_inside,
   parcels_keep_hidden,
 }
-import ./mappings {
-  Codes, Conversion, Mapping, Matching, Piece, is_reversible, is_reversible_inside,
-}
+import ./mappings { Conversion, Mapping, Matching, Piece, is_reversible, is_reversible_inside }
 import ./meaning { converts_to, has_parts, lists_match, maps_to, parcels_match, shows }
 import ./parcels { Parcels, key_in }
 import ./places { Place }
@@ -16,6 +14,7 @@ import ./replacement {
   has_parcels_of, items_of, list_has_parcel, list_has_parcels_of, lists_have_parcels_of,
 }
 import ./splitting { Split }
+import ./translating { Codes }
 import ./values { Fields, Record, Scalar, Value }
 import ./writing { one_line, scalar_text }
 
@@ -205,13 +204,10 @@ fn translate_back(codes: Codes, was: Value?, edited: Value?, place: Place) -> Va
   value = try edited
   if value is :scalar(wanted, _) {
     if was is some(:scalar(code, _)) and codes.get(code) == wanted { return was }
-
-    for code, translated in codes {
-      if translated == wanted { return :scalar(code, none) }
-    }
+    if codes.synonyms(wanted) is some(synonyms) { return :scalar(synonyms.value[0], none) }
   }
 
-  choices = Set.of(codes.values()).map(code => scalar_text(code)).join(", ")
+  choices = Set.of(codes.translations.values()).map(code => scalar_text(code)).join(", ")
   fail Refusal { place, reason: "{one_line(value)} isn't one of the table's codes [{choices}]" }
 }
 

@@ -1,10 +1,11 @@
 // Runs a mapping forward, from the customer's record to the carrier's.
 import ./field_paths
-import ./mappings { Codes, Conversion, Mapping, Matching, Piece }
+import ./mappings { Conversion, Mapping, Matching, Piece }
 import ./meaning { converts_to, lists_match, maps_to, parcels_match, shows }
 import ./parcels
 import ./places { Place }
 import ./splitting { Split }
+import ./translating { Codes }
 import ./values { Fields, Record, Scalar, Value, alike, alike_fields }
 import ./writing { one_line }
 

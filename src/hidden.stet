@@ -1,9 +1,10 @@
 // What it means to keep the customer's hidden fields, for proofs. A field is hidden if no piece
 // maps it, a field inside it or one around it.
 import ./field_paths { survives, value_at }
-import ./mappings { Codes, Conversion, Matching, Piece, ignores, is_outside }
+import ./mappings { Conversion, Matching, Piece, ignores, is_outside }
 import ./meaning { look_the_same }
 import ./parcels { key_in }
+import ./translating { Codes }
 import ./values { Record, Value, alike }
 
 // Every hidden field is just as it was, and so is any data on the way to a mapped field. That goes

@@ -1,7 +1,8 @@
 // What a mapping is made of, and the checks that let it run backward.
 import ./field_paths { FieldPath, apart, is_within, name_text, path_text }
 import ./splitting { Split }
-import ./values { Scalar, Value }
+import ./translating { Codes }
+import ./values { Value }
 
 pub data Piece { line: Int, rule: Rule }
 
@@ -20,9 +21,6 @@ pub data Matching { customer_key: FieldPath, target: Text, carrier_key: Text, pi
     and pieces[0].rule is :link(source, :rename(name))
     and source == customer_key
     and name == carrier_key
-
-// The carrier's code for each of the customer's, in the order that they were written.
-pub type Codes = Map<Scalar, Scalar>
 
 pub type Mapping { pub readonly pieces: List<Piece> }
   claim is_reversible(@pieces)

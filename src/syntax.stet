@@ -1,9 +1,10 @@
 // Parses the mapping language, which README.md describes.
 import scan { LineIndex, Scanner }
 import ./field_paths { FieldPath, name_bytes }
-import ./mappings { Clash, Codes, Mapping, Matching, Piece, Rule }
+import ./mappings { Clash, Mapping, Matching, Piece, Rule }
 import ./reading { max_nesting }
 import ./splitting { Separator, Split }
+import ./translating { Codes }
 import ./values { Scalar }
 
 type Parser {
@@ -65,7 +66,7 @@ fn Parser.translate(edit self, base: [Text]) -> Rule {
   @input.expect_token("->")
   target = @target()
   @input.expect_token("\{")
-  var codes: Codes = Map()
+  var codes = Map<Scalar, Scalar>()
   while not @input.eat_token("}") {
     start = @next_offset()
     code = @code()
@@ -78,7 +79,7 @@ fn Parser.translate(edit self, base: [Text]) -> Rule {
     _ = @input.eat_token(",")
   }
 
-  :link(source, :translate(target, codes))
+  :link(source, :translate(target, Codes.new(codes)))
 }
 
 fn Parser.code(edit self) -> Scalar {
