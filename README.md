@@ -69,9 +69,11 @@ The second command prints this. Each box still has its own shelf, which the carr
 - A field that's absent on one side is absent on the other, so an edit can add or remove one. A field
   that no piece makes is refused.
 - Codes may share a translation. Going back, the customer's code stays if it still fits, and otherwise
-  the first in the table is chosen.
+  the first in the table is chosen. The report then says so under that change, as in
+  `chose "ground" for speed, which could also be "economy"`.
 - Parcels can be reordered, added or removed, and a removed one takes its hidden fields with it. An
   edit that both removes and adds parcels may really be a changed key, so it needs `--allow-replace`.
+  A key itself can't be corrected.
 - Spacing, escapes and the order of fields don't count as edits. A number's digits do: 2.5 isn't 2.50.
 
 NOTES.md has the finer rules.
@@ -109,6 +111,6 @@ Only tested:
 - That fair edits are accepted, and that an original which doesn't fit its mapping is rejected.
 - That the report is complete and true. Under random mappings, with matches inside matches, a test
   follows the report's text as a customer would. It has to end up with the printed record, and each
-  change has to name the right pieces (src/reports.tests).
+  change has to name the right pieces and just the codes that were chosen (src/reports.tests).
 
 The tests also have a model of one mapping, and a record of 100,000 parcels.

@@ -14,7 +14,7 @@ import ./replacement {
   has_parcels_of, items_of, list_has_parcel, list_has_parcels_of, lists_have_parcels_of,
 }
 import ./splitting { Split }
-import ./translating { Codes }
+import ./translating { Codes, Synonyms }
 import ./values { Fields, Record, Scalar, Value }
 import ./writing { one_line, scalar_text }
 
@@ -24,7 +24,10 @@ part backward_lists, backward_proofs
 pub data Refusal { place: Place, reason: Text }
 
 // Something for the customer to change.
-pub data Change { place: Place, action: Action }
+pub data Change { place: Place, action: Action, choices: List<Choice> = [] }
+
+// Any of these codes would do at this place, and the first was chosen.
+pub data Choice { place: Place, codes: Synonyms } where codes.value.size > 1
 
 pub type Action =
   | add(Value)
@@ -194,7 +197,7 @@ fn convert_back(
 
   if now is none and conversion.counts_as_absent(was) { return was }
   action = difference(was, now) else return was  // That keeps the customer's own spelling.
-  changes.push(Change { place, action })
+  changes.push(Change { place, action, choices: choices_for(conversion, edited, place) })
   now
 }
 
@@ -209,6 +212,14 @@ fn translate_back(codes: Codes, was: Value?, edited: Value?, place: Place) -> Va
 
   choices = Set.of(codes.translations.values()).map(code => scalar_text(code)).join(", ")
   fail Refusal { place, reason: "{one_line(value)} isn't one of the table's codes [{choices}]" }
+}
+
+// This is for a field that has changed, so the customer's own code didn't stay.
+fn choices_for(conversion: Conversion, edited: Fields, place: Place) -> List<Choice> {
+  :translate(target, codes) = conversion else return []
+  some(:scalar(wanted, _)) = edited.get(target) else return []
+  synonyms = codes.synonyms(wanted) else return []
+  if synonyms.value.size > 1 { [Choice { place, codes: synonyms }] } else { [] }
 }
 
 fn join_parts(split: Split, edited: Fields, place: Place) -> Value? {

@@ -81,6 +81,78 @@ test "a shared code goes back to the original one, or else to the first in the t
     == `x is refused by translate (line 1): "road" isn't one of the table's codes ["STD", "EXP"]`
 }
 
+const speed = `
+  rename ref -> reference
+  translate speed -> product { "ground" -> "STD", "next_day" -> "EXP", "economy" -> "STD", 3 -> "STD" }
+  `
+
+test "a code that's chosen for a changed or added field is reported with all the others" {
+  (original, edited) = (`{"speed": "next_day", "own": 1}`, `{"product": "STD"}`)
+  expect merged(speed, original, edited) == `{"speed": "ground", "own": 1}`
+  expect report(speed, original, edited) == `
+    1 change for the customer:
+      change speed from "next_day" to "ground"
+        for product, by translate (line 2)
+        chose "ground" for speed, which could also be "economy", 3
+    `
+
+  (without, added) = (`{"ref": "A", "own": 1}`, `{"reference": "A", "product": "STD"}`)
+  expect merged(speed, without, added) == `{"ref": "A", "own": 1, "speed": "ground"}`
+  expect report(speed, without, added) == `
+    1 change for the customer:
+      add speed as "ground"
+        for product, by translate (line 2)
+        chose "ground" for speed, which could also be "economy", 3
+    `
+}
+
+test "no choice is reported if one code fits, or the customer's code stays or is removed" {
+  original = each(`{"speed": "ground"}`, `{"speed": "economy"}`, `{"speed": 3}`)
+  edited = each(`{"product": "EXP"}`, `{"product": "STD", "reference": "A"}`, `{}`)
+  expect report(speed, original, edited).lines() is ["1 change for the customer:", _, _]
+}
+
+test "a code that's chosen deep inside an added parcel is named in full" {
+  mapping = `
+    match pallets by id -> units by sscc {
+      match boxes by id -> parcels by barcode {
+        translate kind -> type { "box" -> "BX", "carton" -> "BX", "tube" -> "TU" }
+      }
+    }
+    `
+  original = `{"pallets": [{"id": "P1", "dock": 4}]}`
+  edited = `{"units": [{"sscc": "P1"}, {"sscc": "P2", "parcels": `
+    + `[{"barcode": "B1", "type": "TU"}, {"barcode": "B2", "type": "BX"}]}]}`
+  added = `{"id": "P2", "boxes": [{"id": "B1", "kind": "tube"}, {"id": "B2", "kind": "box"}]}`
+  expect merged(mapping, original, edited)
+    == `{"pallets": [{"id": "P1", "dock": 4}, ` + added + "]}"
+  expect report(mapping, original, edited).replace(added, "ADDED") == `
+    1 change for the customer:
+      add to pallets the parcel ADDED
+        for units, by match (line 1)
+        chose "box" for pallets[id="P2"].boxes[id="B2"].kind, which could also be "carton"
+    `
+}
+
+test "an added parcel's choices follow the mapping's order, and an inner list's" {
+  mapping = `
+    match a by id -> a by id {
+      translate z -> z { 2 -> 0, 1 -> 0 }
+      match b by id -> b by id { nest c -> c { translate d -> d { null -> 0, true -> 0 } } }
+      translate e -> e { 3 -> 0, 5 -> 0, 4 -> 0 }
+    }
+    `
+  edited = `
+    {"a": [{"e": 0, "b": [{"id": 9, "c": {"d": 0}}, {"id": 8, "c": {"d": 0}}], "z": 0, "id": 7}]}
+    `
+  expect report(mapping, `{"a": []}`, edited).lines()[3..] == [
+    "    chose 2 for a[id=7].z, which could also be 1",
+    "    chose null for a[id=7].b[id=9].c.d, which could also be true",
+    "    chose null for a[id=7].b[id=8].c.d, which could also be true",
+    "    chose 3 for a[id=7].e, which could also be 5, 4",
+  ]
+}
+
 const town = `split town on ", " -> city, zip  rename b -> y`
 
 test "edited parts are joined" {

@@ -104,7 +104,9 @@ fn merge_parcels(
     if originals.has(key) {
       changes.append(parcel_changes)
     } else {
-      changes.push(Change { place, action: :add_parcel(parcel) })
+      // A new parcel is a single change, so that has all the choices that were made inside it.
+      choices = parcel_changes.flat_map(change => change.choices)
+      changes.push(Change { place, action: :add_parcel(parcel), choices })
     }
 
     items.push(:record(parcel))

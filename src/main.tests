@@ -62,6 +62,25 @@ test "backward prints the customer's record, and the pieces that handled each ch
   })
 }
 
+test "a chosen code is accepted, and --quiet leaves its line out" with scenarios {
+  with_tool(() => {
+    write_file("m.map", `translate id -> ref { "B" -> 2, "A1" -> 1, "C" -> 2 }`)
+    write_file("edited.json", `{"ref": 2}`)
+    stdout = `{"id":"B",  "note":"caf\u00e9"}`
+    expect run_command("backward -q m.map in.json edited.json") == CommandResult { stdout }
+    expect run_command("backward m.map in.json edited.json") == CommandResult {
+      stdout,
+      stderr: `
+        1 change for the customer:
+          change id from "A1" to "B"
+            for ref, by translate (line 1)
+            chose "B" for id, which could also be "C"
+
+        `,
+    }
+  })
+}
+
 test "a refusal prints no record, and has exit code 1" with scenarios {
   with_tool(() => {
     write_file("edited.json", `{"ref": "B2", "note": ""}`)
@@ -143,6 +162,7 @@ test "whatever the message, a name or a value in it is JSON that's safe on a ter
     (`rename a -> ODD  rename b -> ODD`, `{}`, none),
     (`translate a -> x {}`, `{"a": ODD}`, none),
     (`translate a -> x {}`, `{}`, `{"x": ODD}`),
+    (`translate a -> x { 1 -> 2, ODD -> 2 }`, `{}`, `{"x": 2}`),
     (`match a by id -> x by id {}`, `{}`, `{"x": [{"id": ODD}, {"id": ODD}]}`),
   ]
   with_tool(

@@ -1,5 +1,5 @@
 // The wording of what the pieces did.
-import ./backward { Change, Refusal }
+import ./backward { Change, Choice, Refusal }
 import ./field_paths { path_text }
 import ./forward { Misfit, Step }
 import ./writing { one_line, scalar_text }
@@ -35,6 +35,7 @@ pub fn change_lines(changes: [Change]) -> List<Text> {
   for change in changes {
     lines.push("  {instruction(change)}")
     lines.push("    for {change.place.carrier()}, by {change.place.pieces()}")
+    for choice in change.choices { lines.push("    {choice_line(choice)}") }
   }
 
   lines
@@ -52,6 +53,11 @@ fn instruction(change: Change) -> Text {
       "reorder {field} by {path_text(key_path)} as {keys.map(scalar_text).join(", ")}"
     }
   }
+}
+
+fn choice_line(choice: Choice) -> Text {
+  codes = choice.codes.value.map(scalar_text)
+  "chose {codes[0]} for {choice.place.customer()}, which could also be {codes[1..].join(", ")}"
 }
 
 pub fn refusal_line(refusal: Refusal) -> Text {

@@ -3,7 +3,7 @@ import json { Tree }
 import random
 import scan { Scanner }
 import ./reading
-import ./samples { Shape, any_sample, get, tree }
+import ./samples { Sample, Shape, any_sample, get, tree }
 import ./shipments
 
 type Hop = field(Text) | parcel(key_path: List<Text>, key: Tree)
@@ -173,7 +173,45 @@ fn credit(shapes: [Shape], hops: [Hop]) -> Text {
   "    for {fields}, by {names.join(" > ")}".replace("\u{7f}", `\u007f`)
 }
 
-test "under any mapping, following the report gives the printed record, and it names the right pieces" (
+// The lines for the codes that were chosen in going from one record to the other. In the samples'
+// table, 1 and 2 share a translation, so that's each 1 that wasn't there before.
+fn guesses(shapes: [Shape], outer: Str, was: Tree?, now: Tree) -> List<Text> {
+  var lines = List<Text>()
+  for shape in shapes {
+    before: Tree? = if was is some(record) { get(record, shape.source) } else { none }
+    after = get(now, shape.source) else continue
+    field = outer + shape.source.map(name => ".{field_paths.name_text(name)}").join("")
+    match shape.kind {
+      :translate if after == tree("1") and before != after => {
+        lines.push("    chose 1 for {field.trim_prefix(".")}, which could also be 2")
+      }
+      :nest(inner) => lines += guesses(inner, field, before, after)
+      :parcels(key_path, inner) if after is :list(parcels) => for parcel in parcels {
+        key = get(parcel, key_path) else panic("a parcel has a key")
+        originals: List<Tree> = if before is some(:list(all)) { all } else { [] }
+        original: Tree? = originals.first_where(item => get(item, key_path) == key)
+        label = "{field}[{key_path.join(".")}={key.json()}]".replace("\u{7f}", `\u007f`)
+        lines += guesses(inner, label, original, parcel)
+      }
+      else => {}
+    }
+  }
+
+  lines
+}
+
+// An entry is an instruction, and the lines that are indented under it.
+fn entries_in(lines: [Str]) -> List<List<Text>> {
+  var entries = List<List<Text>>()
+  for line in lines {
+    if not line.starts_with("    ") { entries.push([]) }
+    entries[entries.size - 1].push(line)
+  }
+
+  entries
+}
+
+test "under any mapping, following the report gives the printed record, and it names the right pieces and choices" (
   seed: u64,
 ) {
   var rng = random.new(seed)
@@ -182,14 +220,17 @@ test "under any mapping, following the report gives the printed record, and it n
   correction = shipments.correct(sample.mapping, sample.original, edited, allow_replace: true)
   text = printable(change_lines(correction.changes))
   lines = text.trim_suffix("\n").lines()
-  count = (lines.size - 1) / 2
+  entries = entries_in(lines[1..])
+  count = entries.size
   expect lines[0].starts_with(if count == 0 { "No changes." } else { "{count} change" })
 
   var record = tree(sample.original)
-  for pair in lines[1..].chunks(2) {
-    Instruction { hops, task } = read_instruction(pair[0])
-    record = try followed(record, hops, task)
-    expect pair[1] == credit(sample.shapes, hops)
+  for entry in entries {
+    Instruction { hops, task } = read_instruction(entry[0])
+    next = try followed(record, hops, task)
+    expect entry[1] == credit(sample.shapes, hops)
+    expect entry[2..] == guesses(sample.shapes, "", record, next)
+    record = next
   }
 
   expect record.json() == tree(correction.text).json()

@@ -66,6 +66,9 @@ fn model_report(was: Shipment, now: Shipment) -> List<Text> {
   if was.speed != now.speed {
     lines.push("change speed from \"{was.speed}\" to \"{now.speed}\"")
     lines.push("for product, by translate (line 2)")
+    if now.speed == :road {
+      lines.push(`chose "road" for speed, which could also be "rail"`)
+    }
   }
 
   by_match = "for parcels, by match (line 3)"
@@ -203,4 +206,13 @@ test "no name, key or value that's written once takes memory for each item" {
   original = record.replace(long, "k".repeat(50_000))
   expect corrected_in_little_memory(mapping.replace(long, "k".repeat(50_000)), original)
     == original.replace("old", "new")
+}
+
+test "the codes that share a translation aren't stored again for each choice" {
+  others = List.filled_by(5000, code => "{code} -> \"new\"").join(", ")
+  mapping = `match items by id -> y by id { translate state -> z { "old" -> "old", "new" -> "new", `
+    + others
+    + "} }"
+  original = `{"items": [` + many_items() + "]}"
+  expect corrected_in_little_memory(mapping, original) == original.replace("old", "new")
 }
