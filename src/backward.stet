@@ -182,6 +182,11 @@ fn convert_back(
     }
   }
 
+  // A choice is noted just if the customer gets a new code, and another would have done as well.
+  claim if succeeds and conversion is not :parcels(_) {
+    notes_choice(changes[(old changes).size..], place, candidates(conversion, was, result), result)
+  }
+
   now: Value? = match conversion {
     :rename(target) => edited.get(target)
     :translate(target, codes) => translate_back(codes, was, edited.get(target), place)

@@ -1,5 +1,30 @@
-// The terms and lemmas for proving that a merge reports when parcels come and go.
+// The terms and lemmas for proving that a merge reports when parcels come and go, and when a code
+// is chosen.
 part of backward
+
+// If the customer's field has got a new code, these are all that have its translation.
+spec fn candidates(conversion: Conversion, was: Value?, now: Value?) -> [Scalar] {
+  :translate(_, codes) = conversion else return []
+  some(:scalar(code, _)) = now else return []
+  if was is some(:scalar(own, _)) and own == code { return [] }
+  translation = codes.get(code) else return []
+  translating.codes_for(codes.translations, codes.translations.size, translation)
+}
+
+// If there were several codes, the field's change names them all, beginning with the one that the
+// field holds now. Otherwise it has no choice.
+spec fn notes_choice(changes: [Change], place: Place, codes: [Scalar], now: Value?) -> Bool {
+  if codes.size <= 1 {
+    return every change in changes { change.choices.is_empty() }
+  }
+
+  changes is [change]
+    and change.choices is [choice]
+    and identical(choice.place, place)
+    and choice.codes.value == codes
+    and now is some(:scalar(code, _))
+    and code == codes[0]
+}
 
 // From `was` to `now`, the changes have gained a removal just if a parcel is gone, and an addition
 // just if one is new.
