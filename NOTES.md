@@ -29,8 +29,8 @@
 - A key says which parcel is which. Swapping two keys is a reorder, and hidden fields follow the keys.
 - A key can't be corrected. That looks just like one parcel removed and another added, so it's refused
   without `--allow-replace`, and with it the parcel loses its hidden fields.
-- An edit that leaves out a list removes it and its parcels, and that needs no flag. The report shows
-  each parcel whole.
+- An edit that leaves out a list removes it and its parcels, and the report shows each parcel whole.
+  That needs no flag, unless the edit also adds a parcel elsewhere (rule 7).
 - `split` and `match` treat the customer's null as absent, and leave it unless the desk fills it in.
   To `rename` and `translate`, null is a value like any other.
 - Where separators overlap, `split` takes the one that begins first, and `on last` the one that ends
