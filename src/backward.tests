@@ -239,3 +239,26 @@ test "a key can't be changed, or a parcel moved, in a list inside a parcel" {
   )
   expect merged(mapping, original, edited).contains("one parcel is removed and another added")
 }
+
+test "an edit that leaves out a list needs no flag, and each parcel is reported whole" {
+  mapping =
+    "rename ref -> reference\nmatch boxes by id -> parcels by barcode \{ rename kg -> weight }"
+  original = `{"ref": "A", "boxes": [{"id": "B1", "kg": 2, "shelf": "A7"}], "own": 1}`
+  expect merged(mapping, original, `{"reference": "A"}`) == `{"ref": "A", "own": 1}`
+  expect report(mapping, original, `{"reference": "A"}`) == `
+    2 changes for the customer:
+      remove from boxes the parcel {"id": "B1", "kg": 2, "shelf": "A7"}
+        for parcels, by match (line 2)
+      remove boxes, which was []
+        for parcels, by match (line 2)
+    `
+}
+
+test "swapping two keys is a reorder, and hidden fields follow the keys" {
+  original = `{"boxes": [{"id": 1, "kg": 5, "bin": "A"}, {"id": 2, "kg": 6, "bin": "B"}]}`
+  expect merged(
+    boxes,
+    original,
+    `{"parcels": [{"code": 2, "weight": 5}, {"code": 1, "weight": 6}]}`,
+  ) == `{"boxes": [{"id": 2, "kg": 5, "bin": "B"}, {"id": 1, "kg": 6, "bin": "A"}]}`
+}
