@@ -1,18 +1,21 @@
 # Notes
 
 ## Rules that must always hold
-1. Sending back an unedited record gives the customer's original, byte for byte.
-2. An accepted correction, mapped forward again, gives exactly the corrected record.
+1. Sending back an unedited record gives the customer's original, byte for byte. Moves can get it
+   refused, but never change it.
+2. With any moves, an accepted correction, mapped forward again, gives exactly the corrected record.
 3. An edit that can't be carried back is refused, and no record is printed.
 4. A field of the customer's that the mapping doesn't mention is never lost or changed, unless its
    whole parcel is removed. Nor is data on the way to a mapped field, though a null there may become
    a record.
-5. A parcel keeps its own hidden fields wherever it's moved, and never gets another parcel's.
+5. Each original parcel is either reported as removed, or is in the printed record exactly once, with
+   all its own hidden fields and nobody else's.
 6. Every change to the customer's record is reported, with the pieces that handled it. A customer
    who follows the report ends up with the printed record.
 7. An edit that both removes and adds parcels is refused without `--allow-replace`, and no other edit
-   needs it.
-8. A mapping gives the same records, reports and errors, whichever line endings it was saved with.
+   needs it. A rekeyed or moved parcel counts as neither.
+8. A mapping or a file of moves gives the same records, reports and errors, whichever line endings it
+   was saved with.
 9. Whenever a code is chosen for the customer from several, the report says so and names all the
    others. It never says so otherwise.
 
@@ -26,9 +29,17 @@
 - An original doesn't fit its mapping, in either direction, if it has a code that isn't in the table,
   anything but text to split, or a list whose parcels can't be told apart. The exit code is 2.
 - A key is text or a number, and is compared exactly: 1, 1.0 and "1" are three keys.
-- A key says which parcel is which. Swapping two keys is a reorder, and hidden fields follow the keys.
-- A key can't be corrected. That looks just like one parcel removed and another added, so it's refused
-  without `--allow-replace`, and with it the parcel loses its hidden fields.
+- A parcel that's named on the right of a line of `--moves` is the original that's named on the left.
+  Any other is found by its key, inside its parent's original, and is new if there's no such original
+  or a line has taken it. An original that no edited parcel comes from is removed.
+- So with no line, swapping two keys is a reorder, and hidden fields follow the keys. A corrected key
+  is then one parcel removed and another added, and with `--allow-replace` it loses its hidden fields.
+- Each move is on one line of its own, and both its names end in a key. Anything else is malformed.
+  Spaces may go between the parts of a name, and a field's name may be quoted, as in a mapping.
+- A well-formed name finds no parcel if its fields or its key's name aren't the mapping's, or its key
+  is true, false or null.
+- Moves are checked before the rest of the edit, and the earliest bad line is given. Only if they're
+  all good is an unedited record refused, for the first line that would rekey or move a parcel.
 - An edit that leaves out a list removes it and its parcels, and the report shows each parcel whole.
   That needs no flag, unless the edit also adds a parcel elsewhere (rule 7).
 - `split` and `match` treat the customer's null as absent, and leave it unless the desk fills it in.
@@ -41,11 +52,20 @@
   that would be empty.
 - `--allow-replace` is needed even if the parcels that are removed and added are in different lists.
 - Only the first problem with an edit is reported, and none of that edit is carried back.
-- Changes are listed in the mapping's order. A parcel is added at the end of its list, and a reorder
-  follows if it belongs elsewhere.
+- Changes are listed in the mapping's order. A list's removals come first, then its rekeys, and then
+  each parcel's addition, move or edits, in the edited order. A rekeyed parcel keeps its place. One
+  that's added or moved joins the end of its list, and a reorder follows if it belongs elsewhere.
+- If any parcel changes lists, that order is sorted from the outside in: changes to the record's own
+  fields and lists, then those inside its pallets, then those inside their boxes, and so on. Three
+  kinds wait until all of that is done, and then go from the outside in too: a reorder, the removal of
+  a list, and the removal of a parcel that another has left.
+- Two parcels in a list may share a key partway through a report, as in a swap. The first name of a
+  rekey or a move, and a removed parcel, are as in the original. Any other name means the parcel that
+  got that key, or joined that list, last.
 - A code that's chosen from several gets a `chose` line after its change's `for` line. It names the
   field in full, lists the other codes in the table's order, and doesn't count as a change.
 - An added parcel has a `chose` line for each choice inside it, at any depth. They follow the mapping's
-  order, and the parcels of an inner list come in that list's order.
+  order, and the parcels of an inner list come in that list's order. The choices for a box that moves
+  into it go with that box's own changes.
 - Values in the report and in error messages are JSON, so a control character or a direction mark is
   escaped, as in `\u200f`.
