@@ -95,7 +95,7 @@ was parsed and the records that were read, and end at the merged record, before 
 - As a field is merged, a choice is noted just if it gets a new code that shares its translation. The
   choice has exactly the codes with that translation, in the table's order, and the field gets the
   first (src/backward.stet). Getting that into the report, for an added parcel too, is only tested.
- correction both loses a parcel and gains one, in any lists at
+- Without `--allow-replace`, no accepted correction both loses a parcel and gains one, in any lists at
   any depth. One that doesn't do both never needs the flag (src/replacement.stet).
 - A split cuts at the first separators, or with `on last` at the last ones (src/splitting.stet).
 - Backward succeeds only by printing the text of an accepted correction. A refused edit prints no
