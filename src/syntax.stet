@@ -7,6 +7,8 @@ import ./splitting { Separator, Split }
 import ./translating { Codes }
 import ./values { Scalar }
 
+pub const comments = scan.Comments { line: "#" }
+
 type Parser {
   input: Scanner,
   lines: LineIndex,
@@ -14,9 +16,8 @@ type Parser {
 }
 
 pub fn parse(as_saved: Str) -> Mapping fails scan.ParseError | Clash {
-  // To scan, only LF ends a comment or a line. Quoted text can't hold a bare CR, so it's unharmed.
-  text = as_saved.replace("\r\n", "\n").replace("\r", "\n")
-  var input = scan.new(text, scan.Comments { line: "#" })
+  text = with_lf_endings(as_saved)
+  var input = scan.new(text, comments)
   _ = input.eat(reading.byte_order_mark)
   var parser = Parser { input, lines: LineIndex.new(text) }, pieces = List<Piece>()
   while parser.input.skip_to_token() is not none {
@@ -26,6 +27,9 @@ pub fn parse(as_saved: Str) -> Mapping fails scan.ParseError | Clash {
 
   Mapping.new(pieces)
 }
+
+// To scan, only LF ends a comment or a line. Quoted text can't hold a bare CR, so it's unharmed.
+pub fn with_lf_endings(text: Str) -> Text { text.replace("\r\n", "\n").replace("\r", "\n") }
 
 // The piece's sources are inside the customer's field `base`.
 fn Parser.piece(edit self, base: [Text]) -> Piece {
@@ -150,10 +154,12 @@ fn Parser.target(edit self) -> Text {
   name
 }
 
-fn Parser.name(edit self) -> Text {
-  if @input.skip_to_token() == '"' { return reading.read_text(edit @input) }
-  word = @input.eat_word(name_bytes)
-  if word.is_empty() { fail @input.error("expected a field's name") }
+fn Parser.name(edit self) -> Text { read_name(edit @input) }
+
+pub fn read_name(edit input: Scanner) -> Text {
+  if input.skip_to_token() == '"' { return reading.read_text(edit input) }
+  word = input.eat_word(name_bytes)
+  if word.is_empty() { fail input.error("expected a field's name") }
   word
 }
 
