@@ -1,4 +1,5 @@
 // The carrier's names for parcels, such as units[sscc="P1"].parcels[barcode="B2"].
+import ./mappings { Piece }
 import ./values { Scalar }
 
 pub type Part = nest(Text) | list(Text, key_name: Text) | key(Scalar)
@@ -8,3 +9,49 @@ pub type Name = List<Part>
 // A line of a file of moves. It names a parcel in the record that forward makes, and then the same
 // parcel in the edited record.
 pub data Pairing { line: Int, left: Name, right: Name }
+
+// A spot in a record, and the names that lead to it or through it. It's walked alongside the
+// record, so that no name has to be built for a parcel that isn't named.
+pub type Names { tree: Frozen<Tree>, node: Size? }
+
+// Node 0 is the top of the record. For each node where a name ends, `positions` has its position.
+data Tree { branches: Map<(Size, Part), Size> = Map(), positions: Map<Size, Size> = Map() }
+
+// A name that's repeated gets its first position.
+pub fn Names.new(names: [Name]) -> Names {
+  var tree = Tree {}
+  for position, name in names {
+    var node: Size = 0
+    for part in name {
+      unused = tree.branches.size + 1
+      node = tree.branches.get_or_insert((node, part), unused)
+    }
+
+    if not tree.positions.has(node) { tree.positions[node] = position }
+  }
+
+  Names { tree: Frozen.of(tree), node: 0 }
+}
+
+// Whether no name leads here.
+pub fn Names.is_empty(self) -> Bool { @node is none }
+
+pub fn Names.nowhere(self) -> Names { Names { tree: @tree, node: none } }
+
+// The position of the name that ends just here.
+pub fn Names.position(self) -> Size? { @tree.positions.get(try @node) }
+
+pub fn Names.through(self, piece: Piece) -> Names {
+  match piece.rule {
+    :nest(target, _) => @after(:nest(target))
+    :link(_, :parcels(matching)) => @after(:list(matching.target, matching.carrier_key))
+    :link(_, :rename(_) | :translate(_, _) | :split(_)) => @nowhere()
+  }
+}
+
+pub fn Names.at_parcel(self, key: Scalar) -> Names { @after(:key(key)) }
+
+fn Names.after(self, take part: Part) -> Names {
+  node = @node else return self
+  Names { tree: @tree, node: @tree.branches.get((node, part)) }
+}

@@ -59,6 +59,21 @@ pub fn by_key(list: Value, key_path: FieldPath) -> Parcels {
   parcels
 }
 
+// The parcels that a name could find. If anything else is there, it's left for `by_key` to refuse.
+pub fn keyed(list: read Value?, key_path: FieldPath) -> List<(Scalar, read Record)> {
+  from list
+
+  some(:list(items, _)) = list else return []
+  var found = List<(Scalar, read Record)>()
+  for item in items {
+    if item is :record(parcel) and key_of(parcel, key_path) is some(key) {
+      found.push((key, parcel))
+    }
+  }
+
+  found
+}
+
 fn key_of(parcel: Record, key_path: FieldPath) -> Scalar? {
   :scalar(key, _) = try field_paths.find(parcel, key_path) else return none
   if key is :text(_) | :number(_) { key } else { none }
