@@ -8,6 +8,7 @@ import ./hidden {
 }
 import ./mappings { Conversion, Mapping, Matching, Piece, is_reversible, is_reversible_inside }
 import ./meaning { converts_to, has_parts, lists_match, maps_to, parcels_match, shows }
+import ./moves { Moves }
 import ./parcels { Parcels, key_in }
 import ./places { Place }
 import ./replacement {
@@ -35,6 +36,8 @@ pub type Action =
   | replace(was: Value, now: Value)
   | add_parcel(Record)
   | remove_parcel(Record)
+  | rekey(original: Place, key: Scalar)
+  | move(original: Place, corrected: Place)
   | reorder(key_path: FieldPath, keys: List<Scalar>)
 
 pub data Merged { customer: Record, changes: List<Change> }
@@ -47,7 +50,7 @@ pub spec fn has_addition(changes: [Change]) -> Bool {
   any change in changes { change.action is :add_parcel(_) }
 }
 
-pub fn run(mapping: Mapping, take customer: Record, edited: Fields) -> Merged {
+pub fn run(mapping: Mapping, take customer: Record, edited: Fields, moves: Moves) -> Merged {
   // No hidden field is lost or changed, and reordered parcels keep their own.
   claim if succeeds { keeps_hidden(mapping.pieces, old customer, result.customer) }
   claim if succeeds { maps_to(mapping.pieces, result.customer, edited) }
@@ -60,13 +63,18 @@ pub fn run(mapping: Mapping, take customer: Record, edited: Fields) -> Merged {
   }
 
   var changes = List<Change>()
-  merge_block(mapping.pieces, edit customer, edited, Place.top(), edit changes)
+  merge_block(mapping.pieces, edit customer, edited, moves, Place.top(), edit changes)
   Merged { customer, changes }
 }
 
 // An accepted correction, mapped forward again, gives exactly the corrected record.
-pub proof fn correction_maps_forward(mapping: Mapping, customer: Record, edited: Fields) {
-  claim if run(mapping, customer, edited) returns merged {
+pub proof fn correction_maps_forward(
+  mapping: Mapping,
+  customer: Record,
+  edited: Fields,
+  moves: Moves,
+) {
+  claim if run(mapping, customer, edited, moves) returns merged {
     values.alike_fields(forward.run(mapping, merged.customer).carrier, edited)
   }
 }
@@ -75,6 +83,7 @@ fn merge_block(
   pieces: [Piece],
   edit customer: Record,
   edited: Fields,
+  moves: Moves,
   place: Place,
   edit changes: List<Change>,
 ) {
@@ -99,7 +108,7 @@ fn merge_block(
     invariant notes_block(old changes, changes, pieces[..index], old customer, customer)
 
     spec before = customer
-    merge_piece(piece, edit customer, edited, place, edit changes)
+    merge_piece(piece, edit customer, edited, moves, place, edit changes)
 
     // The pieces share none of the customer's data, so this one hasn't undone the earlier ones.
     prove every i in 0..index { shows(pieces[i], customer, edited) } by {
@@ -121,6 +130,7 @@ fn merge_piece(
   piece: Piece,
   edit customer: Record,
   edited: Fields,
+  outer_moves: Moves,
   outer: Place,
   edit changes: List<Change>,
 ) {
@@ -134,13 +144,15 @@ fn merge_piece(
   }
 
   place = outer.through(piece)
+  moves = outer_moves.through(piece)
   match piece.rule {
     :nest(target, pieces) => {
-      merge_block(pieces, edit customer, nested_fields(edited, target, place), place, edit changes)
+      inner = nested_fields(edited, target, place)
+      merge_block(pieces, edit customer, inner, moves, place, edit changes)
     }
     :link(source, conversion) => {
       was = field_paths.find(customer, source)
-      now = convert_back(conversion, was, edited, place, edit changes)
+      now = convert_back(conversion, was, edited, moves, place, edit changes)
       some(value) = now else return field_paths.remove(edit customer, source)
       field_paths.put(edit customer, source, value) catch blocked {
         parent = outer.customer_field(source[..blocked.depth])
@@ -168,6 +180,7 @@ fn convert_back(
   conversion: Conversion,
   was: Value?,
   edited: Fields,
+  moves: Moves,
   place: Place,
   edit changes: List<Change>,
 ) -> Value? {
@@ -192,7 +205,7 @@ fn convert_back(
     :translate(target, codes) => translate_back(codes, was, edited.get(target), place)
     :split(split) => join_parts(split, edited, place)
     :parcels(matching) => {
-      return merge_list(matching, was, edited.get(matching.target), place, edit changes)
+      return merge_list(matching, was, edited.get(matching.target), moves, place, edit changes)
     }
   }
 

@@ -1,4 +1,4 @@
-// Runs a match backward, merging each edited parcel into the original that has its key.
+// Runs a match backward, merging each edited parcel into the original that it comes from.
 part of backward
 
 // A list that's absent has no parcels, so that each one that comes or goes with it is reported.
@@ -6,6 +6,7 @@ fn merge_list(
   matching: Matching,
   was: Value?,
   edited: Value?,
+  moves: Moves,
   place: Place,
   edit changes: List<Change>,
 ) -> Value? {
@@ -27,8 +28,9 @@ fn merge_list(
   }
 
   if original is none { changes.push(Change { place, action: :add(empty) }) }
-  note_removals(originals, wanted, place, edit changes)
-  items = merge_parcels(matching, originals, wanted, place, edit changes)
+  note_removals(originals, wanted, moves, place, edit changes)
+  note_rekeys(wanted, moves, place, edit changes)
+  items = merge_parcels(matching, originals, wanted, moves, place, edit changes)
 
   // Each merged parcel has its edited key, so it was merged into the original with its own key.
   prove every i, item in items { key_in(item, matching.customer_key) == wanted.key_at(i) } by {
@@ -44,7 +46,7 @@ fn merge_list(
 
   proof compare_lists(matching, items_of(was), originals, items, wanted)
 
-  if is_reordered(originals, wanted) {
+  if is_reordered(originals, wanted, moves) {
     changes.push(Change { place, action: :reorder(matching.customer_key, wanted.keys()) })
   }
 
@@ -72,6 +74,7 @@ fn merge_parcels(
   matching: Matching,
   originals: Parcels,
   wanted: Parcels,
+  moves: Moves,
   place: Place,
   edit changes: List<Change>,
 ) -> List<Value> {
@@ -96,38 +99,88 @@ fn merge_parcels(
     // The changes so far tell of the parcels that have come and gone among these, at any depth.
     invariant notes_items(old changes, changes, matching, originals, wanted, items)
 
-    key = wanted.key_at(index)
-    edited = wanted.value_at(index)
-    var parcel = copy originals.get(key) else Record {}, parcel_changes = List<Change>()
-    at_parcel = place.at_parcel(matching, key)
-    merge_block(matching.pieces, edit parcel, edited.fields, at_parcel, edit parcel_changes)
-    if originals.has(key) {
-      changes.append(parcel_changes)
-    } else {
-      // A new parcel is a single change, so that has all the choices that were made inside it.
-      choices = parcel_changes.flat_map(change => change.choices)
-      changes.push(Change { place, action: :add_parcel(parcel), choices })
-    }
-
-    items.push(:record(parcel))
+    (key, edited) = (wanted.key_at(index), wanted.value_at(index))
+    items.push(:record(merge_parcel(matching, originals, key, edited, moves, place, edit changes)))
   }
 
   items
 }
 
-fn note_removals(originals: Parcels, wanted: Parcels, place: Place, edit changes: List<Change>) {
-  claim notes_parcels(old changes, changes, every key, _ in originals { wanted.has(key) }, true)
+fn merge_parcel(
+  matching: Matching,
+  originals: Parcels,
+  key: Scalar,
+  edited: Record,
+  moves: Moves,
+  place: Place,
+  edit changes: List<Change>,
+) -> Record {
+  proved require is_reversible(matching.pieces)
+
+  original = moves.original(originals, key)
+  (inside, at_parcel) = (moves.at_parcel(key), place.at_parcel(matching, key))
+  var parcel = copy original else Record {}, parcel_changes = List<Change>()
+  merge_block(matching.pieces, edit parcel, edited.fields, inside, at_parcel, edit parcel_changes)
+  if original is none {
+    // A new parcel is a single change, so that has all the choices that were made inside it.
+    choices = parcel_changes.flat_map(change => change.choices)
+    changes.push(Change { place, action: :add_parcel(parcel), choices })
+    return parcel
+  }
+
+  if moves.origin(key) is some(origin) {
+    if moves.changes_list(key) {
+      changes.push(Change { place, action: :move(origin.place, at_parcel) })
+    }
+
+    // The rekey or the move already tells of the new key.
+    if origin.key != key and parcel_changes.remove(0).action is not :replace(_, _) {
+      panic("a parcel's key is merged first")
+    }
+  }
+
+  changes.append(parcel_changes)
+  parcel
+}
+
+fn note_removals(
+  originals: Parcels,
+  wanted: Parcels,
+  moves: Moves,
+  place: Place,
+  edit changes: List<Change>,
+) {
+  claim notes_parcels(
+    old changes,
+    changes,
+    every key, _ in originals { moves.keeps(wanted, key) },
+    true,
+  )
 
   for key, parcel in originals {
-    if not wanted.has(key) {
+    if not moves.keeps(wanted, key) {
       changes.push(Change { place, action: :remove_parcel(parcel) })
     }
   }
 }
 
-// Whether the customer has to move parcels, after removing some and adding others at the end.
-fn is_reordered(originals: Parcels, wanted: Parcels) -> Bool {
-  kept = originals.keys().filter(key => wanted.has(key))
-  added = wanted.keys().filter(key => not originals.has(key))
-  kept + added != wanted.keys()
+// These all come before the parcels' edits, so that a swap is finished before its keys are used.
+fn note_rekeys(wanted: Parcels, moves: Moves, place: Place, edit changes: List<Change>) {
+  for key, _ in wanted {
+    if moves.origin(key) is some(origin) and origin.key != key and not moves.changes_list(key) {
+      changes.push(Change { place, action: :rekey(origin.place, key) })
+    }
+  }
+}
+
+// Whether the customer has to reorder the list, after some parcels leave and others join the end.
+fn is_reordered(originals: Parcels, wanted: Parcels, moves: Moves) -> Bool {
+  positions = wanted.map((key, _) => old_position(originals, key, moves) else originals.size)
+  not positions.is_sorted()
+}
+
+// Where the edited parcel with this key was in this list, unless it's new or comes from another.
+fn old_position(originals: Parcels, key: Scalar, moves: Moves) -> Int? {
+  if moves.original(originals, key) is none or moves.changes_list(key) { return none }
+  originals.position(moves.origin(key)?.key else key)
 }

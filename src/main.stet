@@ -5,6 +5,9 @@ import scan
 import ./backward { Change, Refusal }
 import ./forward { Misfit, Step }
 import ./mappings { Clash, Mapping }
+import ./move_syntax
+import ./moves { BadMove }
+import ./names { Pairing }
 import ./reading
 import ./reports
 import ./shipments
@@ -24,9 +27,10 @@ type Command =
 
 data Backward {
   allow_replace: Bool,  // accept an edit that both removes and adds parcels
+  moves: cli.File?,     // read which parcels were rekeyed or moved
 }
 
-Backward is cli.Cli { allow_replace as "--allow-replace" }
+Backward is cli.Cli { allow_replace as "--allow-replace", moves as "--moves FILE" }
 
 Options is cli.Cli { quiet as "-q --quiet", command as "COMMAND" }
 
@@ -73,7 +77,7 @@ fn run(options: Options) {
   }
 
   // Replacing a parcel is allowed just if the agent asked for it.
-  claim before shipments.correct(_, _, _, is_allowed) {
+  claim before shipments.correct(_, _, _, is_allowed, _) {
     options.command is :backward(_, _, _, flags) and is_allowed == flags.allow_replace
   }
 
@@ -115,11 +119,16 @@ fn run_forward(mapping: Mapping, original: cli.File) -> Output {
 
 fn run_backward(mapping: Mapping, original: cli.File, edited: Record, flags: Backward) -> Output {
   text = load_text(original)
-  correction = shipments.correct(mapping, text, edited, flags.allow_replace) catch e {
+  pairings: List<Pairing> = if flags.moves is some(file) { load_moves(file) } else { [] }
+  correction = shipments.correct(mapping, text, edited, flags.allow_replace, pairings) catch e {
     fail match e {
       scan.ParseError(error) => syntax_error(original, error)
       Misfit(misfit) => misfit_error(original, misfit)
       Refusal(refusal) => Failure.refused(reports.refusal_line(refusal))
+      BadMove(bad) => {
+        file = flags.moves else panic("only a file of moves has lines to refuse")
+        Failure.refused("{file.text()}:{bad.line}: {bad.reason}")
+      }
     }
   }
 
@@ -134,6 +143,11 @@ fn load_mapping(file: cli.File) -> Mapping {
       Clash(clash) => Failure.bad_input("{file.text()}:{clash.line}: {clash.message}")
     }
   }
+}
+
+fn load_moves(file: cli.File) -> List<Pairing> {
+  text = load_text(file)
+  move_syntax.parse(text) catch error { fail syntax_error(file, error) }
 }
 
 fn load_record(file: cli.File) -> Record {

@@ -105,7 +105,8 @@ test "what may be a changed key is refused without --allow-replace" with scenari
     write_file("edited.json", `{"x": [{"code": 2}]}`)
     message =
       "x is refused by match (line 1): one parcel is removed and another added, so a changed "
-        + "key would lose hidden fields. If they're different parcels, pass --allow-replace"
+        + "key would lose hidden fields. If they're different parcels, pass --allow-replace. "
+        + "If they're the same, say so with --moves"
     expect run_command("backward m.map in.json edited.json") == failed(1, message)
     expect run_command("backward m.map in.json edited.json --allow-replace -q")
       == CommandResult { stdout: `{"a": [{"id": 2}]}` }
@@ -216,5 +217,105 @@ test "reports, refusals and errors count each of a mapping's mixed line endings 
     write_file("m.map", "# Acme\r\nrename a -> x # the reference\r  bogus\r")
     expect run_command("forward m.map in.json")
       == failed(2, "m.map:3:3: expected a piece: rename, nest, translate, split or match")
+  })
+}
+
+const boxes_map = `
+  match boxes by id -> parcels by barcode {
+    rename kg -> weight
+    translate kind -> type { "box" -> "BX", "carton" -> "BX" }
+  }
+  `
+
+const boxes = `{"boxes": [{"id": "B1", "kg": 2.50, "kind": "carton", "shelf": "A7"}, `
+  + `{"id": "B2", "kg": 4, "shelf": "C2"}], "own": 1}`
+
+const b1_is_b7 = `parcels[barcode="B1"] -> parcels[barcode="B7"]`
+
+fn run_with_moves(mapping: Str, customer: Str, edited: Str, moves: Str) -> CommandResult {
+  write_file("m.map", mapping)
+  write_file("o.json", customer)
+  write_file("e.json", edited)
+  write_file("moves.txt", moves)
+  run_command("backward m.map o.json e.json --moves moves.txt")
+}
+
+test "a rekeyed parcel keeps its place and its hidden fields, and gets its other edits"
+    with scenarios {
+  with_tool(() => {
+    edited = `{"parcels": [{"barcode": "B7", "weight": 2.75, "type": "BX"}, `
+      + `{"barcode": "B2", "weight": 4}]}`
+    expect run_with_moves(boxes_map, boxes, edited, b1_is_b7) == CommandResult {
+      stdout: boxes.replace(`"B1", "kg": 2.50`, `"B7", "kg": 2.75`),
+      stderr: `
+        2 changes for the customer:
+          rekey boxes[id="B1"] as "B7"
+            for parcels, by match (line 1)
+          change boxes[id="B7"].kg from 2.50 to 2.75
+            for parcels[barcode="B7"].weight, by match (line 1) > rename (line 2)
+
+        `,
+    }
+  })
+}
+
+test "keys can be swapped, unless the record is unedited" with scenarios {
+  with_tool(() => {
+    swap = "# The labels were swapped.\rparcels[barcode=\"B1\"] -> parcels[barcode=\"B2\"]\r\n\n"
+      + "parcels[barcode=\"B2\"] -> parcels[barcode=\"B1\"]\n"
+    edited = `{"parcels": [{"barcode": "B2", "weight": 2.50, "type": "BX"}, `
+      + `{"barcode": "B1", "weight": 4}]}`
+    expect run_with_moves(boxes_map, boxes, edited, swap) == CommandResult {
+      stdout: `{"boxes": [{"id": "B2", "kg": 2.50, "kind": "carton", "shelf": "A7"}, `
+        + `{"id": "B1", "kg": 4, "shelf": "C2"}], "own": 1}`,
+      stderr: `
+        2 changes for the customer:
+          rekey boxes[id="B1"] as "B2"
+            for parcels, by match (line 1)
+          rekey boxes[id="B2"] as "B1"
+            for parcels, by match (line 1)
+
+        `,
+    }
+
+    sent = run_command("forward m.map o.json").stdout
+    expect run_with_moves(boxes_map, boxes, sent, swap)
+      == failed(1, "moves.txt:2: this would rekey or move a parcel, but the record is unedited")
+    expect run_with_moves(boxes_map, boxes, sent, b1_is_b7.replace("B7", "B1"))
+      == CommandResult { stdout: boxes, stderr: "No changes.\n" }
+  })
+}
+
+test "a parcel is new if a line has taken the original with its key" with scenarios {
+  with_tool(() => {
+    edited = `{"parcels": [{"barcode": "B7", "weight": 2.50, "type": "BX"}, `
+      + `{"barcode": "B2", "weight": 4}, {"barcode": "B1", "weight": 9}]}`
+    expect run_with_moves(boxes_map, boxes, edited, b1_is_b7) == CommandResult {
+      stdout: boxes.replace("B1", "B7").replace("]", `, {"id": "B1", "kg": 9}]`),
+      stderr: `
+        2 changes for the customer:
+          rekey boxes[id="B1"] as "B7"
+            for parcels, by match (line 1)
+          add to boxes the parcel {"id": "B1", "kg": 9}
+            for parcels, by match (line 1)
+
+        `,
+    }
+  })
+}
+
+test "a bad line of moves has exit code 1, and a file that can't be used has 2" with scenarios {
+  with_tool(() => {
+    edited = `{"parcels": [{"barcode": "B7", "weight": 1}, {"barcode": "B8", "weight": 1.50}, `
+      + `{"barcode": "B2", "weight": 4}]}`
+    twice = "{b1_is_b7}\n{b1_is_b7.replace("B7", "B8")}\n"
+    expect run_with_moves(boxes_map, boxes, edited, twice)
+      == failed(1, "moves.txt:2: the parcel on the left is already named on line 1")
+    expect run_with_moves(boxes_map, boxes, edited.replace("B8", "B7"), b1_is_b7)
+      == failed(1, `parcels is refused by match (line 1): two parcels have barcode "B7"`)
+    expect run_with_moves(boxes_map, boxes, edited, twice + "parcels[barcode=B2]")
+      == failed(2, "moves.txt:3:17: expected a JSON value")
+    expect run_command("backward m.map o.json e.json --moves x")
+      == failed(2, "x: no such file or folder")
   })
 }

@@ -2,7 +2,7 @@
 import ./field_paths
 import ./mappings { Mapping, Piece }
 import ./names { Name, Names, Pairing }
-import ./parcels
+import ./parcels { Parcels }
 import ./places { Place }
 import ./values { Fields, Record, Scalar }
 
@@ -18,6 +18,12 @@ pub type Moves {
   origins: Frozen<Map<Size, Origin>>,  // by the position of their pairings
   pub readonly left: Names,
   pub readonly right: Names,
+}
+
+// With no moves, every parcel is found by its key.
+pub fn Moves.empty() -> Moves {
+  nowhere = Names.new([]).nowhere()
+  Moves { origins: Frozen.of(Map<Size, Origin>()), left: nowhere, right: nowhere }
 }
 
 pub fn Moves.through(self, piece: Piece) -> Moves {
@@ -48,6 +54,19 @@ pub fn Moves.takes(self, key: Scalar) -> Bool { @left.at_parcel(key).position() 
 pub fn Moves.changes_list(self, key: Scalar) -> Bool {
   @origin(key) is some(origin)
     and @left.at_parcel(origin.key).position() != @right.at_parcel(key).position()
+}
+
+// What this list's edited parcel with this key is merged into, or none if it's new.
+pub fn Moves.original(self, originals: Parcels, key: Scalar) -> read Record? {
+  from self, originals
+
+  if @origin(key) is some(origin) { return origin.parcel }
+  if @takes(key) { none } else { originals.get(key) }
+}
+
+// Whether any edited parcel comes from this list's original with this key.
+pub fn Moves.keeps(self, wanted: Parcels, key: Scalar) -> Bool {
+  @takes(key) or (wanted.has(key) and @origin(key) is none)
 }
 
 // Finds the parcels that the lines name, and returns the moves as seen from the top of the records.

@@ -49,6 +49,8 @@ fn instruction(change: Change) -> Text {
     :replace(was, now) => "change {field} from {one_line(was)} to {one_line(now)}"
     :add_parcel(parcel) => "add to {field} the parcel {one_line(:record(parcel))}"
     :remove_parcel(parcel) => "remove from {field} the parcel {one_line(:record(parcel))}"
+    :rekey(original, key) => "rekey {original.customer()} as {scalar_text(key)}"
+    :move(original, corrected) => "move {original.customer()} to {corrected.customer()}"
     :reorder(key_path, keys) => {
       "reorder {field} by {path_text(key_path)} as {keys.map(scalar_text).join(", ")}"
     }

@@ -3,6 +3,8 @@ import ./backward { Change, Merged, Refusal }
 import ./forward { Mapped }
 import ./hidden { keeps_hidden }
 import ./mappings { Mapping }
+import ./moves { Moves, resolve }
+import ./names { Pairing }
 import ./places { Place }
 import ./reading { Document, read_document }
 import ./replacement { replaces_parcel }
@@ -20,6 +22,7 @@ pub fn correct(
   original: Str,
   edited: Record,
   allow_replace: Bool = false,
+  pairings: [Pairing] = [],
 ) -> Correction {
   // Sending back an unedited record gives the original, byte for byte.
   claim if convert(mapping, original) returns sent and alike_fields(sent.carrier, edited.fields) {
@@ -42,11 +45,11 @@ pub fn correct(
     }
   }
 
-  if are_same_fields(convert(mapping, original).carrier, edited.fields) {
-    return Correction { text: original, changes: [] }
-  }
+  is_unedited = are_same_fields(convert(mapping, original).carrier, edited.fields)
+  moves = find_moves(mapping, original, edited, is_unedited, pairings)
+  if is_unedited { return Correction { text: original, changes: [] } }
 
-  Draft { document, changes } = merge(mapping, original, edited)
+  Draft { document, changes } = merge(mapping, original, edited, moves)
   if not allow_replace { refuse_replacement(changes) }
   refuse_too_deep(document.record)
 
@@ -67,7 +70,7 @@ pub fn correct(
 // An edit that only adds parcels, or only removes them, doesn't have to be allowed.
 pub proof fn only_replacement_needs_allowing(mapping: Mapping, original: Str, edited: Record) {
   claim if correct(mapping, original, edited, allow_replace: true) returns allowed
-      and merge(mapping, original, edited) returns draft
+      and merge(mapping, original, edited, Moves.empty()) returns draft
       and not replaces_parcel(
         mapping.pieces,
         read_document(original).record,
@@ -77,13 +80,24 @@ pub proof fn only_replacement_needs_allowing(mapping: Mapping, original: Str, ed
   }
 }
 
+fn find_moves(
+  mapping: Mapping,
+  original: Str,
+  edited: Record,
+  is_unedited: Bool,
+  pairings: [Pairing],
+) -> Moves {
+  if pairings.is_empty() { return Moves.empty() }  // That saves reading the original again.
+  resolve(mapping, read_document(original).record, edited.fields, is_unedited, pairings)
+}
+
 // A correction that hasn't been checked or written yet.
 data Draft { document: Document, changes: List<Change> }
 
-fn merge(mapping: Mapping, original: Str, take edited: Record) -> Draft {
+fn merge(mapping: Mapping, original: Str, take edited: Record, moves: Moves) -> Draft {
   Document { before, record, after } = read_document(original)
   edited.forget_layout()  // Its indentation would be out of place in the customer's file.
-  Merged { customer, changes } = backward.run(mapping, record, edited.fields)
+  Merged { customer, changes } = backward.run(mapping, record, edited.fields, moves)
   Draft { document: Document { before, record: customer, after }, changes }
 }
 
@@ -100,15 +114,16 @@ fn read_back(text: Str, take written: Record) -> Record {
   record
 }
 
-// A parcel with a new key, or in another list, looks like a removal and an addition. Carrying
-// those back would drop its hidden fields.
+// Unless a move names it, a parcel with a new key, or in another list, looks like a removal and an
+// addition. Carrying those back would drop its hidden fields.
 fn refuse_replacement(changes: [Change]) {
   claim fails == (backward.has_removal(changes) and backward.has_addition(changes))
 
   addition = changes.first_where(change => change.action is :add_parcel(_)) else return
   if changes.any(change => change.action is :remove_parcel(_)) {
     reason = "one parcel is removed and another added, so a changed key would lose hidden fields. "
-      + "If they're different parcels, pass --allow-replace"
+      + "If they're different parcels, pass --allow-replace. "
+      + "If they're the same, say so with --moves"
     fail Refusal { place: addition.place, reason }
   }
 }

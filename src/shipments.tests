@@ -121,7 +121,7 @@ test "under any mapping, a piece whose fields aren't edited changes nothing" (se
   var rng = random.new(seed)
   sample = any_sample(edit rng)
   sent = read_document(writing.indented(convert(sample.mapping, sample.original).carrier)).record
-  draft = merge(sample.mapping, sample.original, sent)
+  draft = merge(sample.mapping, sample.original, sent, Moves.empty())
   expect writing.document_text(draft.document) == sample.original and draft.changes.is_empty()
 }
 
