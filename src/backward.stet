@@ -9,6 +9,7 @@ import ./hidden {
 import ./mappings { Conversion, Mapping, Matching, Piece, is_reversible, is_reversible_inside }
 import ./meaning { converts_to, has_parts, lists_match, maps_to, parcels_match, shows }
 import ./moves { Moves }
+import ./names { Names }
 import ./parcels { Parcels, key_in }
 import ./places { Place }
 import ./replacement {
@@ -25,7 +26,12 @@ part backward_lists, backward_proofs
 pub data Refusal { place: Place, reason: Text }
 
 // Something for the customer to change.
-pub data Change { place: Place, action: Action, choices: List<Choice> = [] }
+pub data Change {
+  place: Place,
+  action: Action,
+  choices: List<Choice> = [],
+  waits_for_moves: Bool = false,  // It may not be true of the record until parcels have left.
+}
 
 // Any of these codes would do at this place, and the first was chosen.
 pub data Choice { place: Place, codes: Synonyms } where codes.value.size > 1
@@ -64,7 +70,14 @@ pub fn run(mapping: Mapping, take customer: Record, edited: Fields, moves: Moves
 
   var changes = List<Change>()
   merge_block(mapping.pieces, edit customer, edited, moves, Place.top(), edit changes)
+  if changes.any(change => change.action is :move(_, _)) { order_around_moves(edit changes) }
   Merged { customer, changes }
+}
+
+// Going from the outside in, a pallet has been added, rekeyed or moved before a box enters it. And
+// a box isn't named for its edits until any other that had its key has left.
+fn order_around_moves(edit changes: List<Change>) {
+  changes.sort_by(change => (change.waits_for_moves, change.place.depth()))
 }
 
 // An accepted correction, mapped forward again, gives exactly the corrected record.

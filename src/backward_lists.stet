@@ -28,7 +28,7 @@ fn merge_list(
   }
 
   if original is none { changes.push(Change { place, action: :add(empty) }) }
-  note_removals(originals, wanted, moves, place, edit changes)
+  note_removals(matching, originals, wanted, moves, place, edit changes)
   note_rekeys(wanted, moves, place, edit changes)
   items = merge_parcels(matching, originals, wanted, moves, place, edit changes)
 
@@ -47,11 +47,12 @@ fn merge_list(
   proof compare_lists(matching, items_of(was), originals, items, wanted)
 
   if is_reordered(originals, wanted, moves) {
-    changes.push(Change { place, action: :reorder(matching.customer_key, wanted.keys()) })
+    action = Action.reorder(matching.customer_key, wanted.keys())
+    changes.push(Change { place, action, waits_for_moves: true })
   }
 
   if edited is none {
-    changes.push(Change { place, action: :remove(empty) })
+    changes.push(Change { place, action: :remove(empty), waits_for_moves: true })
     return none
   }
 
@@ -118,17 +119,21 @@ fn merge_parcel(
   proved require is_reversible(matching.pieces)
 
   original = moves.original(originals, key)
-  (inside, at_parcel) = (moves.at_parcel(key), place.at_parcel(matching, key))
+  inside = moves.at_parcel(key)
+  at_parcel = place.at_parcel(matching, key, is_new: original is none)
   var parcel = copy original else Record {}, parcel_changes = List<Change>()
   merge_block(matching.pieces, edit parcel, edited.fields, inside, at_parcel, edit parcel_changes)
   if original is none {
     // A new parcel is a single change, so that has all the choices that were made inside it.
-    choices = parcel_changes.flat_map(change => change.choices)
-    changes.push(Change { place, action: :add_parcel(parcel), choices })
-    return parcel
-  }
+    var choices = List<Choice>()
+    for change in parcel_changes {
+      if fills_new_parcel(change) { choices += change.choices }
+    }
 
-  if moves.origin(key) is some(origin) {
+    parcel_changes.retain(change => not fills_new_parcel(change))
+    shown = without_named(matching.pieces, parcel, inside.right)
+    changes.push(Change { place, action: :add_parcel(shown), choices })
+  } else if moves.origin(key) is some(origin) {
     if moves.changes_list(key) {
       changes.push(Change { place, action: :move(origin.place, at_parcel) })
     }
@@ -143,7 +148,38 @@ fn merge_parcel(
   parcel
 }
 
+// Any other change inside a new parcel is on account of a box that moves into it.
+fn fills_new_parcel(change: Change) -> Bool {
+  change.action is :add(_) | :add_parcel(_) and change.place.is_in_new_parcel()
+}
+
+// An added or removed parcel is shown without those that move in or out, at any depth.
+fn without_named(pieces: [Piece], take record: Record, outer: Names) -> Record {
+  for piece in pieces {
+    names = outer.through(piece)
+    if names.is_empty() { continue }
+    if piece.rule is :nest(_, inner) {
+      record = without_named(inner, record, names)
+    } else if piece.rule is :link(source, :parcels(matching)) {
+      var items = List<Value>()
+      for (key, parcel) in parcels.keyed(field_paths.find(record, source), matching.customer_key) {
+        inside = names.at_parcel(key)
+        if inside.position() is none {
+          items.push(:record(without_named(matching.pieces, parcel, inside)))
+        }
+      }
+
+      field_paths.put(edit record, source, :list(items, none)) catch _ {
+        panic("every name has found its parcel, so its list is there")
+      }
+    }
+  }
+
+  record
+}
+
 fn note_removals(
+  matching: Matching,
   originals: Parcels,
   wanted: Parcels,
   moves: Moves,
@@ -159,7 +195,9 @@ fn note_removals(
 
   for key, parcel in originals {
     if not moves.keeps(wanted, key) {
-      changes.push(Change { place, action: :remove_parcel(parcel) })
+      leaving = moves.left.at_parcel(key)
+      action = Action.remove_parcel(without_named(matching.pieces, parcel, leaving))
+      changes.push(Change { place, action, waits_for_moves: not leaving.is_empty() })
     }
   }
 }

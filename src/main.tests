@@ -319,3 +319,84 @@ test "a bad line of moves has exit code 1, and a file that can't be used has 2" 
       == failed(2, "x: no such file or folder")
   })
 }
+
+const pallets_map = `
+  match pallets by id -> units by sscc {
+    match boxes by id -> parcels by barcode { rename kg -> weight }
+  }
+  `
+
+const p1_with_b1 = `{"id": "P1", "dock": 4, "boxes": [{"id": "B1", "kg": 2, "shelf": "A7"}]}`
+const b2 = `{"id": "B2", "kg": 3, "shelf": "C2"}`
+const b3 = `{"id": "B3", "kg": 4, "shelf": "D1"}`
+const p2 = `{"id": "P2", "dock": 5, "boxes": [` + b3 + "]}"
+const pallets = `{"pallets": [` + p1_with_b1.replace("]", ", {b2}]") + ", {p2}]}"
+
+test "boxes follow a rekeyed pallet, and one that moves to it joins the end" with scenarios {
+  with_tool(() => {
+    edited =
+      `{"units": [{"sscc": "P1", "parcels": [{"barcode": "B1", "weight": 2}]}, {"sscc": "P9", `
+        + `"parcels": [{"barcode": "B2", "weight": 3}, {"barcode": "B3", "weight": 4}]}]}`
+    moves = `
+      units[sscc="P1"].parcels[barcode="B2"] -> units[sscc="P9"].parcels[barcode="B2"]
+      units[sscc="P2"] -> units[sscc="P9"]
+      `
+    p9 = `{"id": "P9", "dock": 5, "boxes": ` + "[{b2}, {b3}]}"
+    expect run_with_moves(pallets_map, pallets, edited, moves) == CommandResult {
+      stdout: `{"pallets": ` + "[{p1_with_b1}, {p9}]}",
+      stderr: `
+        3 changes for the customer:
+          rekey pallets[id="P2"] as "P9"
+            for units, by match (line 1)
+          move pallets[id="P1"].boxes[id="B2"] to pallets[id="P9"].boxes[id="B2"]
+            for units[sscc="P9"].parcels, by match (line 1) > match (line 2)
+          reorder pallets[id="P9"].boxes by id as "B2", "B3"
+            for units[sscc="P9"].parcels, by match (line 1) > match (line 2)
+
+        `,
+    }
+  })
+}
+
+test "a box leaves its pallet before that's removed, and isn't shown in it" with scenarios {
+  with_tool(() => {
+    edited = `{"units": [{"sscc": "P2", `
+      + `"parcels": [{"barcode": "B3", "weight": 4}, {"barcode": "B2", "weight": 3}]}]}`
+    moves = `units[sscc="P1"].parcels[barcode="B2"] -> units[sscc="P2"].parcels[barcode="B2"]`
+    expect run_with_moves(pallets_map, pallets, edited, moves) == CommandResult {
+      stdout: `{"pallets": [` + p2.replace("]", ", {b2}]") + "]}",
+      stderr: `
+        2 changes for the customer:
+          move pallets[id="P1"].boxes[id="B2"] to pallets[id="P2"].boxes[id="B2"]
+            for units[sscc="P2"].parcels, by match (line 1) > match (line 2)
+          remove from pallets the parcel REMOVED
+            for units, by match (line 1)
+
+        `.replace("REMOVED", p1_with_b1),
+    }
+  })
+}
+
+test "a box enters a pallet after that's added, and its edits are changes of their own"
+    with scenarios {
+  with_tool(() => {
+    edited = `{"units": [{"sscc": "P1", "parcels": [{"barcode": "B1", "weight": 2}]}, `
+      + `{"sscc": "P2", "parcels": [{"barcode": "B3", "weight": 4}]}, `
+      + `{"sscc": "P3", "parcels": [{"barcode": 77, "weight": 8}]}]}`
+    moves = `units[sscc="P1"].parcels[barcode="B2"] -> units[sscc="P3"].parcels[barcode=77]`
+    p3 = `{"id": "P3", "boxes": [{"id": 77, "kg": 8, "shelf": "C2"}]}`
+    expect run_with_moves(pallets_map, pallets, edited, moves) == CommandResult {
+      stdout: `{"pallets": ` + "[{p1_with_b1}, {p2}, {p3}]}",
+      stderr: `
+        3 changes for the customer:
+          add to pallets the parcel {"id": "P3", "boxes": []}
+            for units, by match (line 1)
+          move pallets[id="P1"].boxes[id="B2"] to pallets[id="P3"].boxes[id=77]
+            for units[sscc="P3"].parcels, by match (line 1) > match (line 2)
+          change pallets[id="P3"].boxes[id=77].kg from 3 to 8
+            for units[sscc="P3"].parcels[barcode=77].weight, by match (line 1) > match (line 2) > rename (line 2)
+
+        `,
+    }
+  })
+}

@@ -10,7 +10,15 @@ pub type Place { last: Frozen<Hop>? }
 
 // What one piece or parcel adds to the words for the place around it. Only a split adds several of
 // the carrier's fields, and nothing is inside those.
-data Hop { outer: Place, customer: Text = "", carrier: List<Text>, pieces: Text = "" }
+data Hop {
+  outer: Place,
+  customer: Text = "",
+  carrier: List<Text>,
+  pieces: Text = "",
+  enters: Entered = :field,
+}
+
+type Entered = field | parcel | new_parcel
 
 pub fn Place.top() -> Place { Place { last: none } }
 
@@ -25,11 +33,12 @@ pub fn Place.through(self, piece: Piece) -> Place {
 }
 
 // A parcel is named by its key, since its position may change.
-pub fn Place.at_parcel(self, matching: Matching, key: Scalar) -> Place {
+pub fn Place.at_parcel(self, matching: Matching, key: Scalar, is_new: Bool = false) -> Place {
   after(Hop {
     outer: self,
     customer: "[{path_text(matching.customer_key)}={scalar_text(key)}]",
     carrier: ["[{name_text(matching.carrier_key)}={scalar_text(key)}]"],
+    enters: if is_new { :new_parcel } else { :parcel },
   })
 }
 
@@ -38,6 +47,18 @@ pub fn Place.at_carrier_field(self, name: Str) -> Place {
 }
 
 fn after(take hop: Hop) -> Place { Place { last: Frozen.of(hop) } }
+
+// This asks about the nearest parcel, so it's false in a box that has moved to a new pallet.
+pub fn Place.is_in_new_parcel(self) -> Bool {
+  hop = @last else return false
+  if hop.enters == :field { hop.outer.is_in_new_parcel() } else { hop.enters == :new_parcel }
+}
+
+// How many parcels this place is inside.
+pub fn Place.depth(self) -> Int {
+  hop = @last else return 0
+  hop.outer.depth() + if hop.enters == :field { 0 } else { 1 }
+}
 
 pub fn Place.customer(self) -> Text {
   hop = @last else return ""
