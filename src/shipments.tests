@@ -1,6 +1,7 @@
 import random
 import tasks
 import ./reports
+import ./sample_moves { Case, any_case }
 import ./samples { any_sample, inventory, tree }
 import ./syntax
 
@@ -171,6 +172,51 @@ test "under any mapping, just an edit that both removes and adds parcels needs t
       expect outcome.starts_with("one parcel is removed and another added")
     }
   }
+}
+
+test "under any moves, each parcel has just the hidden fields of its own original, as they were written" (
+  seed: u64,
+) {
+  var rng = random.new(seed)
+  case = any_case(edit rng)
+  (text, sources) = (case.correct().text, case.model())
+  (was, now) = (inventory(tree(case.sample.original)), inventory(tree(text)))
+  expect now.parcels == inventory(case.wish).parcels
+  expect Set.of(sources.values()).size == sources.size
+
+  var kept = was.unmapped.filter(field => field.owner.is_empty())
+  for owner, source in sources {
+    for field in was.unmapped {
+      if field.owner == source { kept.push(samples.Unmapped { ..field, owner }) }
+    }
+  }
+
+  expect now.unmapped == kept.sorted_by(field => (field.owner[..], field.path[..]))
+  for field in now.unmapped {
+    name = try field.path.last()
+    if name.starts_with("h") { expect text.contains(samples.hidden_field_text(name)) }
+  }
+}
+
+test "under any moves, a rekeyed or moved parcel counts as neither removed nor added" (seed: u64) {
+  var rng = random.new(seed)
+  case = any_case(edit rng)
+  (was, now) = (inventory(tree(case.sample.original)).parcels, inventory(case.wish).parcels)
+  kept = case.model().size
+  if kept == was.size or kept == now.size {
+    expect case.correct(allow_replace: false) == case.correct()
+  } else {
+    outcome = case.correct(allow_replace: false).text catch Refusal(e) { e.reason }
+    expect outcome.starts_with("one parcel is removed and another added")
+  }
+}
+
+test "the order of the moves never matters" (seed: u64) {
+  var rng = random.new(seed)
+  case = any_case(edit rng)
+  var lines = case.lines.into_list()
+  rng.shuffle(edit lines)
+  expect Case { ..case, lines: Map.of_pairs(lines) }.correct() == case.correct()
 }
 
 // Maps a record forward, and carries back an edit of each "old" to "new", in 32 MB of memory.
