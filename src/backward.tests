@@ -1,3 +1,4 @@
+import ./move_syntax
 import ./reading { read_document }
 import ./reports
 import ./shipments
@@ -261,4 +262,62 @@ test "swapping two keys is a reorder, and hidden fields follow the keys" {
     original,
     `{"parcels": [{"code": 2, "weight": 5}, {"code": 1, "weight": 6}]}`,
   ) == `{"boxes": [{"id": 2, "kg": 5, "bin": "B"}, {"id": 1, "kg": 6, "bin": "A"}]}`
+}
+
+// Returns the report for pallets `a` with boxes `b`, without its count and its `for` lines.
+fn instructions(original: Str, edited: Str, lines: [Text]) -> Text {
+  mapping = syntax.parse(
+    `match a by k -> a by k { match b by k -> b by k { translate c -> c { 1 -> 0, 2 -> 0 } } }`
+  )
+  (record, pairings) = (read_document(edited).record, move_syntax.parse(lines.join("\n")))
+  changes =
+    shipments.correct(mapping, original, record, allow_replace: false, pairings: pairings).changes
+  reports.change_lines(changes)[1..]
+    .filter(line => not line.starts_with("    for "))
+    .map(line => line[2..])
+    .join("\n")
+}
+
+test "a box that keeps its key and follows its pallet gets no change, even if a line names it" {
+  (original, edited) =
+    (`{"a": [{"k": 1, "b": [{"k": 5}, {"k": 6}]}]}`, `{"a": [{"k": 2, "b": [{"k": 5}, {"k": 7}]}]}`)
+  lines: List<Text> = [
+    "a[k=1].b[k=5] -> a[k=2].b[k=5]",
+    "a[k=1].b[k=6] -> a[k=2].b[k=7]",
+    "a[k=1] -> a[k=2]",
+  ]
+  expect instructions(original, edited, lines) == `
+    rekey a[k=1] as 2
+    rekey a[k=1].b[k=6] as 7
+    `
+}
+
+test "a parcel is removed before another takes its key" {
+  expect instructions(`{"a": [{"k": 1}, {"k": 2}]}`, `{"a": [{"k": 2}]}`, ["a[k=1] -> a[k=2]"]) == `
+    remove from a the parcel {"k": 2}
+    rekey a[k=1] as 2
+    `
+}
+
+test "a box moves after the list that it enters is added, and before the one that it leaves is removed" {
+  original = `{"a": [{"k": 1, "b": [{"k": 5}]}, ` + each(`{"k": 2}`, `{"k": 2, "b": null}`) + "]}"
+  edited = `{"a": [{"k": 1}, {"k": 2, "b": [{"k": 5}]}]}`
+  expect instructions(original, edited, ["a[k=1].b[k=5] -> a[k=2].b[k=5]"]) == `
+    add a[k=2].b as []
+    move a[k=1].b[k=5] to a[k=2].b[k=5]
+    remove a[k=1].b, which was []
+    `
+}
+
+test "an added pallet has its new boxes and their choices, and a box that moves in has its own" {
+  original = `{"a": [{"k": 1, "b": [{"k": 5}]}]}`
+  edited = `{"a": [{"k": 1, "b": []}, {"k": 2, "b": [{"k": 5, "c": 0}, {"k": 6, "c": 0}]}]}`
+  expect instructions(original, edited, ["a[k=1].b[k=5] -> a[k=2].b[k=5]"]) == `
+    add to a the parcel {"k": 2, "b": [{"k": 6, "c": 1}]}
+      chose 1 for a[k=2].b[k=6].c, which could also be 2
+    move a[k=1].b[k=5] to a[k=2].b[k=5]
+    add a[k=2].b[k=5].c as 1
+      chose 1 for a[k=2].b[k=5].c, which could also be 2
+    reorder a[k=2].b by k as 5, 6
+    `
 }

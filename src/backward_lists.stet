@@ -46,7 +46,7 @@ fn merge_list(
 
   proof compare_lists(matching, items_of(was), originals, items, wanted)
 
-  if is_reordered(originals, wanted, moves) {
+  if is_reordered(originals, wanted, moves, place) {
     action = Action.reorder(matching.customer_key, wanted.keys())
     changes.push(Change { place, action, waits_for_moves: true })
   }
@@ -212,7 +212,12 @@ fn note_rekeys(wanted: Parcels, moves: Moves, place: Place, edit changes: List<C
 }
 
 // Whether the customer has to reorder the list, after some parcels leave and others join the end.
-fn is_reordered(originals: Parcels, wanted: Parcels, moves: Moves) -> Bool {
+fn is_reordered(originals: Parcels, wanted: Parcels, moves: Moves, place: Place) -> Bool {
+  // A new pallet already has all its new boxes when the first one moves in.
+  if place.is_in_new_parcel() {
+    return not wanted.map((key, _) => moves.changes_list(key)).is_sorted()
+  }
+
   positions = wanted.map((key, _) => old_position(originals, key, moves) else originals.size)
   not positions.is_sorted()
 }

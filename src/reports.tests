@@ -1,10 +1,14 @@
-// A customer who has only their original and the report, and does just what it says.
+// A customer who has only their original and the report, and does just what it says. They first
+// tag each parcel with its name in the original, and take the tag off if it's rekeyed or moved.
 import json { Tree }
 import random
 import scan { Scanner }
 import ./reading
+import ./sample_moves { any_case, parcels_in }
 import ./samples { Sample, Shape, any_sample, get, tree }
-import ./shipments
+import ./shipments { Correction }
+
+const tag = "original name"
 
 type Hop = field(Text) | parcel(key_path: List<Text>, key: Tree)
 
@@ -89,7 +93,9 @@ fn items(list: Tree?) -> List<Tree> {
 }
 
 fn position(parcels: [Tree], key_path: [Text], key: Tree) -> Int {
-  parcels.find_where(parcel => get(parcel, key_path) == key)
+  // As NOTES.md says, a key that's shared for a while means the parcel that got it last.
+  parcels.find_where(parcel => get(parcel, key_path) == key and parcel.get(tag) is none)
+    else parcels.find_where(parcel => get(parcel, key_path) == key)
     else fail Confusion { reason: "no parcel has the key {key.json()}" }
 }
 
@@ -124,7 +130,8 @@ fn done(value: Tree?, task: Task) -> Tree? {
     :swap(none, some(:list([]))) if value == Tree.null => Tree.list([])
     :swap(_, _) => fail Confusion { reason: "the field holds something else" }
     :append(parcel) => Tree.list(items(value) + [parcel])
-    :drop(parcel) => Tree.list(items(value).filter(item => item != parcel))
+    :drop(parcel) =>
+      Tree.list(items(value).filter(item => item.get(tag) is none or untagged(item) != parcel))
     :sort(key_path, keys) => {
       parcels = items(value)
       if keys.size != parcels.size { fail Confusion { reason: "the order leaves parcels out" } }
@@ -134,6 +141,57 @@ fn done(value: Tree?, task: Task) -> Tree? {
 
   if now == value { fail Confusion { reason: "this changes nothing" } }
   now
+}
+
+fn untagged(value: Tree) -> Tree {
+  match value {
+    :list(parcels) => :list(parcels.map(untagged))
+    :object(fields) => {
+      var record = tree(`{}`)
+      for index, name in fields.names {
+        if name != tag { _ = record.put(name, untagged(fields.values[index])) }
+      }
+
+      record
+    }
+    else => value
+  }
+}
+
+// Splits a parcel's name into the way to its list, and its key.
+fn list_and_key(name: Str) -> (List<Hop>, Tree) {
+  with_field = "{name}.field"
+  var input = scan.new(with_field)
+  hops = read_hops(edit input)
+  :parcel(_, key) = hops[hops.size - 2] else fail Confusion { reason: "{name} isn't a parcel" }
+  (copy hops[..hops.size - 2], key)
+}
+
+// Follows a rekey or a move, and returns the way to the list that the parcel ends up in.
+fn relocate(edit record: Tree, shapes: [Shape], line: Str) -> List<Hop> {
+  for parcel in parcels_in(shapes, record) {
+    route = parcel.address.route.map(step => step[..])
+    var item = record.edit_at(route, found => copy found) else panic("a route leads to its parcel")
+    some(:text(name)) = item.remove(tag) else continue
+    (list, old_key) = list_and_key(parcel.address.customer)
+    key_path = parcel.key_path.map(step => step[..])
+    if line.strip_prefix("  rekey {name} as ") is some(key) and tree(key) != old_key {
+      _ = item.put_at(key_path, tree(key))
+      _ = record.put_at(route, item)
+      return list
+    }
+
+    (target, key) = list_and_key(line.strip_prefix("  move {name} to ") else continue)
+    _ = item.put_at(key_path, key)
+    _ = record.remove_at(route)
+    var in_same_list = copy record
+    _ = in_same_list.push_at(route[..route.size - 1], item)
+    record = followed(record, target, :append(item)) else panic("a record stays a record")
+    if record == in_same_list { fail Confusion { reason: "this doesn't change lists" } }
+    return target
+  }
+
+  fail Confusion { reason: line }
 }
 
 // The pieces from the top of the mapping down to the one that maps the field with this name.
@@ -189,7 +247,9 @@ fn guesses(shapes: [Shape], outer: Str, was: Tree?, now: Tree) -> List<Text> {
       :parcels(key_path, inner) if after is :list(parcels) => for parcel in parcels {
         key = get(parcel, key_path) else panic("a parcel has a key")
         originals: List<Tree> = if before is some(:list(all)) { all } else { [] }
-        original: Tree? = originals.first_where(item => get(item, key_path) == key)
+        original: Tree? = originals.first_where(
+          item => get(item, key_path) == key and item.get(tag) == parcel.get(tag)
+        )
         label = "{field}[{key_path.join(".")}={key.json()}]".replace("\u{7f}", `\u007f`)
         lines += guesses(inner, label, original, parcel)
       }
@@ -211,13 +271,7 @@ fn entries_in(lines: [Str]) -> List<List<Text>> {
   entries
 }
 
-test "under any mapping, following the report gives the printed record, and it names the right pieces and choices" (
-  seed: u64,
-) {
-  var rng = random.new(seed)
-  sample = any_sample(edit rng)
-  edited = sample.carrier_record(sample.any_wish(edit rng))
-  correction = shipments.correct(sample.mapping, sample.original, edited, allow_replace: true)
+fn check_report(sample: Sample, correction: Correction) {
   text = printable(change_lines(correction.changes))
   lines = text.trim_suffix("\n").lines()
   entries = entries_in(lines[1..])
@@ -225,13 +279,40 @@ test "under any mapping, following the report gives the printed record, and it n
   expect lines[0].starts_with(if count == 0 { "No changes." } else { "{count} change" })
 
   var record = tree(sample.original)
+  for parcel in parcels_in(sample.shapes, record) {
+    route = parcel.address.route + [tag]
+    expect record.put_at(route.map(step => step[..]), :text(parcel.address.customer))
+  }
+
   for entry in entries {
+    if entry[0].starts_with("  rekey ") or entry[0].starts_with("  move ") {
+      list = relocate(edit record, sample.shapes, entry[0])
+      expect entry[1..] == [credit(sample.shapes, list)]
+      continue
+    }
+
     Instruction { hops, task } = read_instruction(entry[0])
-    next = try followed(record, hops, task)
+    next = followed(record, hops, task) else panic("a record stays a record")
     expect entry[1] == credit(sample.shapes, hops)
     expect entry[2..] == guesses(sample.shapes, "", record, next)
     record = next
   }
 
-  expect record.json() == tree(correction.text).json()
+  expect untagged(record).json() == tree(correction.text).json()
+}
+
+test "under any mapping, following the report gives the printed record, and it names the right pieces and choices" (
+  seed: u64,
+) {
+  var rng = random.new(seed)
+  sample = any_sample(edit rng)
+  edited = sample.carrier_record(sample.any_wish(edit rng))
+  correction = shipments.correct(sample.mapping, sample.original, edited, allow_replace: true)
+  check_report(sample, correction)
+}
+
+test "under any moves too, following the report gives the printed record" (seed: u64) {
+  var rng = random.new(seed)
+  case = any_case(edit rng)
+  check_report(case.sample, case.correct())
 }
