@@ -3,8 +3,8 @@ import json
 import ./field_paths { FieldPath, name_text }
 import ./forward { Misfit }
 import ./hidden {
-  field_keeps_hidden, have_same_hidden, keeps_hidden, keeps_the_way, keeps_hidden_inside,
-  parcels_keep_hidden,
+  field_keeps_hidden, have_same_hidden, keeps_hidden, keeps_the_way, keeps_hidden_inside, items_of,
+  original_of, parcels_keep_hidden,
 }
 import ./mappings { Conversion, Mapping, Matching, Piece, is_reversible, is_reversible_inside }
 import ./meaning { converts_to, has_parts, lists_match, maps_to, parcels_match, shows }
@@ -12,9 +12,7 @@ import ./moves { Moves }
 import ./names { Names }
 import ./parcels { Parcels, key_in }
 import ./places { Place }
-import ./replacement {
-  has_parcels_of, items_of, list_has_parcel, list_has_parcels_of, lists_have_parcels_of,
-}
+import ./replacement { Event, has_no, list_has_no, parcel_has_no }
 import ./splitting { Split }
 import ./translating { Codes, Synonyms }
 import ./values { Fields, Record, Scalar, Value }
@@ -57,15 +55,19 @@ pub spec fn has_addition(changes: [Change]) -> Bool {
 }
 
 pub fn run(mapping: Mapping, take customer: Record, edited: Fields, moves: Moves) -> Merged {
-  // No hidden field is lost or changed, and reordered parcels keep their own.
-  claim if succeeds { keeps_hidden(mapping.pieces, old customer, result.customer) }
+  // No hidden field is lost or changed, and reordered, rekeyed or moved parcels keep their own.
+  claim if succeeds {
+    keeps_hidden(mapping.pieces, moves, old customer, result.customer)
+  }
+
   claim if succeeds { maps_to(mapping.pieces, result.customer, edited) }
 
   // A parcel's removal is reported just if one is gone, and an addition just if one is new.
   claim if succeeds {
-    has_removal(result.changes) != has_parcels_of(mapping.pieces, result.customer, old customer)
+    has_removal(result.changes)
+        != has_no(:loss, mapping.pieces, moves, old customer, result.customer)
       and has_addition(result.changes)
-        != has_parcels_of(mapping.pieces, old customer, result.customer)
+        != has_no(:gain, mapping.pieces, moves, old customer, result.customer)
   }
 
   var changes = List<Change>()
@@ -77,6 +79,8 @@ pub fn run(mapping: Mapping, take customer: Record, edited: Fields, moves: Moves
 // Going from the outside in, a pallet has been added, rekeyed or moved before a box enters it. And
 // a box isn't named for its edits until any other that had its key has left.
 fn order_around_moves(edit changes: List<Change>) {
+  claim notes_parcels(old changes, changes, true, true)
+
   changes.sort_by(change => (change.waits_for_moves, change.place.depth()))
 }
 
@@ -102,9 +106,9 @@ fn merge_block(
 ) {
   proved require is_reversible(pieces)
   claim if succeeds { maps_to(pieces, customer, edited) }
-  claim if succeeds { keeps_hidden(pieces, old customer, customer) }
+  claim if succeeds { keeps_hidden(pieces, moves, old customer, customer) }
   claim if succeeds {
-    notes_block(old changes, changes, pieces, old customer, customer)
+    notes_block(old changes, changes, pieces, moves, old customer, customer)
   }
 
   for name, _ in edited {
@@ -117,8 +121,11 @@ fn merge_block(
     invariant every i in 0..index { shows(pieces[i], customer, edited) }
     invariant have_same_hidden(pieces[..index], old customer, customer)
     invariant keeps_the_way(pieces[..index], old customer, customer)
-    invariant every i in 0..index { keeps_hidden_inside(pieces[i], old customer, customer) }
-    invariant notes_block(old changes, changes, pieces[..index], old customer, customer)
+    invariant every i in 0..index {
+      keeps_hidden_inside(pieces[i], moves, old customer, customer)
+    }
+
+    invariant notes_block(old changes, changes, pieces[..index], moves, old customer, customer)
 
     spec before = customer
     merge_piece(piece, edit customer, edited, moves, place, edit changes)
@@ -128,14 +135,23 @@ fn merge_block(
       meaning.shows_the_same(pieces[i], before, customer, edited)
     }
 
-    prove every i in 0..index { keeps_hidden_inside(pieces[i], old customer, customer) } by {
-      hidden.still_keeps_hidden_inside(pieces[i], old customer, before, old customer, customer)
+    prove every i in 0..index {
+      keeps_hidden_inside(pieces[i], moves, old customer, customer)
+    } by {
+      hidden.still_keeps_hidden_inside(
+        pieces[i],
+        moves,
+        old customer,
+        before,
+        old customer,
+        customer,
+      )
     }
 
-    proof hidden.still_keeps_hidden_inside(piece, before, customer, old customer, customer)
+    proof hidden.still_keeps_hidden_inside(piece, moves, before, customer, old customer, customer)
 
-    proof compare_earlier(pieces[..index], old customer, before, customer)
-    proof replacement.lists_compare_the_same(piece, before, customer, old customer, customer)
+    proof compare_earlier(pieces[..index], moves, old customer, before, customer)
+    proof replacement.lists_compare_the_same(piece, moves, before, customer, old customer, customer)
   }
 }
 
@@ -151,9 +167,12 @@ fn merge_piece(
   claim if succeeds { shows(piece, customer, edited) }
   claim if succeeds { have_same_hidden([piece], old customer, customer) }
   claim if succeeds { keeps_the_way([piece], old customer, customer) }
-  claim if succeeds { keeps_hidden_inside(piece, old customer, customer) }
   claim if succeeds {
-    notes_block(old changes, changes, [piece], old customer, customer)
+    keeps_hidden_inside(piece, outer_moves, old customer, customer)
+  }
+
+  claim if succeeds {
+    notes_block(old changes, changes, [piece], outer_moves, old customer, customer)
   }
 
   place = outer.through(piece)
@@ -199,10 +218,10 @@ fn convert_back(
 ) -> Value? {
   proved require if conversion is :parcels(matching) { is_reversible(matching.pieces) }
   claim if succeeds { converts_to(conversion, result, edited) }
-  claim if succeeds { field_keeps_hidden(conversion, was, result) }
+  claim if succeeds { field_keeps_hidden(conversion, moves, was, result) }
   claim if succeeds {
     if conversion is :parcels(list) {
-      notes_list(old changes, changes, list, was, result)
+      notes_list(old changes, changes, list, moves, was, result)
     } else {
       notes_parcels(old changes, changes, true, true)
     }

@@ -12,8 +12,10 @@ fn merge_list(
 ) -> Value? {
   proved require is_reversible(matching.pieces)
   claim if succeeds { lists_match(matching, result, edited) }
-  claim if succeeds { parcels_keep_hidden(matching, was, result) }
-  claim if succeeds { notes_list(old changes, changes, matching, was, result) }
+  claim if succeeds { parcels_keep_hidden(matching, moves, was, result) }
+  claim if succeeds {
+    notes_list(old changes, changes, matching, moves, was, result)
+  }
 
   original: Value? = if was is some(:scalar(:null, _)) { none } else { was }
   if original is none and edited is none { return was }
@@ -32,19 +34,23 @@ fn merge_list(
   note_rekeys(wanted, moves, place, edit changes)
   items = merge_parcels(matching, originals, wanted, moves, place, edit changes)
 
-  // Each merged parcel has its edited key, so it was merged into the original with its own key.
+  // Each merged parcel has its edited key, so it was merged into the original that goes with that
+  // key.
   prove every i, item in items { key_in(item, matching.customer_key) == wanted.key_at(i) } by {
     meaning.keys_match(matching, item, :record(wanted.value_at(i)))
   }
 
-  prove every i, item in items {
+  prove every i in 0..items.size {
     identical(
-      hidden.original_of(item, was, matching.customer_key),
-      originals.get(wanted.key_at(i)) else Record {},
+      original_of(wanted.key_at(i), moves, items_of(was), matching.customer_key),
+      moves.original(originals, wanted.key_at(i)),
     )
+  } by {
+    finds_original(wanted.key_at(i), moves, items_of(was), originals, matching.customer_key)
   }
 
-  proof compare_lists(matching, items_of(was), originals, items, wanted)
+  proof compare_lists(:loss, matching, moves, items_of(was), originals, items, wanted)
+  proof compare_lists(:gain, matching, moves, items_of(was), originals, items, wanted)
 
   if is_reordered(originals, wanted, moves, place) {
     action = Action.reorder(matching.customer_key, wanted.keys())
@@ -61,6 +67,7 @@ fn merge_list(
 
 spec fn is_merged(
   matching: Matching,
+  moves: Moves,
   originals: Parcels,
   key: Scalar,
   edited: Record,
@@ -68,7 +75,12 @@ spec fn is_merged(
 ) -> Bool {
   parcels_match(matching, item, :record(edited))
     and item is :record(parcel)
-    and keeps_hidden(matching.pieces, originals.get(key) else Record {}, parcel)
+    and keeps_hidden(
+      matching.pieces,
+      moves.at_parcel(key),
+      moves.original(originals, key) else Record {},
+      parcel,
+    )
 }
 
 fn merge_parcels(
@@ -82,23 +94,23 @@ fn merge_parcels(
   proved require is_reversible(matching.pieces)
   claim if succeeds {
     result.size == wanted.size and every i, item in result {
-      is_merged(matching, originals, wanted.key_at(i), wanted.value_at(i), item)
+      is_merged(matching, moves, originals, wanted.key_at(i), wanted.value_at(i), item)
     }
   }
 
   claim if succeeds {
-    notes_items(old changes, changes, matching, originals, wanted, result)
+    notes_items(old changes, changes, matching, moves, originals, wanted, result)
   }
 
   var items = List<Value>()
   for index in 0..wanted.size {
     // Each parcel so far shows its edit, and has its own original's hidden fields.
     invariant items.size == index and every i, item in items {
-      is_merged(matching, originals, wanted.key_at(i), wanted.value_at(i), item)
+      is_merged(matching, moves, originals, wanted.key_at(i), wanted.value_at(i), item)
     }
 
     // The changes so far tell of the parcels that have come and gone among these, at any depth.
-    invariant notes_items(old changes, changes, matching, originals, wanted, items)
+    invariant notes_items(old changes, changes, matching, moves, originals, wanted, items)
 
     (key, edited) = (wanted.key_at(index), wanted.value_at(index))
     items.push(:record(merge_parcel(matching, originals, key, edited, moves, place, edit changes)))
@@ -117,6 +129,18 @@ fn merge_parcel(
   edit changes: List<Change>,
 ) -> Record {
   proved require is_reversible(matching.pieces)
+  claim if succeeds {
+    is_merged(matching, moves, originals, key, edited, :record(result))
+  }
+
+  claim if succeeds {
+    notes_parcels(
+      old changes,
+      changes,
+      merged_has_no(:loss, matching, moves, originals, key, :record(result)),
+      merged_has_no(:gain, matching, moves, originals, key, :record(result)),
+    )
+  }
 
   original = moves.original(originals, key)
   inside = moves.at_parcel(key)
@@ -204,6 +228,8 @@ fn note_removals(
 
 // These all come before the parcels' edits, so that a swap is finished before its keys are used.
 fn note_rekeys(wanted: Parcels, moves: Moves, place: Place, edit changes: List<Change>) {
+  claim notes_parcels(old changes, changes, true, true)
+
   for key, _ in wanted {
     if moves.origin(key) is some(origin) and origin.key != key and not moves.changes_list(key) {
       changes.push(Change { place, action: :rekey(origin.place, key) })

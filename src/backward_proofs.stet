@@ -37,45 +37,50 @@ spec fn notes_block(
   was: [Change],
   now: [Change],
   pieces: [Piece],
+  moves: Moves,
   original: Record,
   merged: Record,
 ) -> Bool {
-  none_gone = has_parcels_of(pieces, merged, original)
-  notes_parcels(was, now, none_gone, has_parcels_of(pieces, original, merged))
+  none_gone = has_no(:loss, pieces, moves, original, merged)
+  notes_parcels(was, now, none_gone, has_no(:gain, pieces, moves, original, merged))
 }
 
 spec fn notes_list(
   was: [Change],
   now: [Change],
   matching: Matching,
+  moves: Moves,
   original: Value?,
   merged: Value?,
 ) -> Bool {
-  none_gone = list_has_parcels_of(matching, items_of(merged), items_of(original))
   notes_parcels(
     was,
     now,
-    none_gone,
-    list_has_parcels_of(matching, items_of(original), items_of(merged)),
+    list_has_no(:loss, matching, moves, items_of(original), items_of(merged)),
+    list_has_no(:gain, matching, moves, items_of(original), items_of(merged)),
   )
 }
 
-// The merged parcel has all the parcels that its original had inside it.
-spec fn loses_none(matching: Matching, originals: Parcels, key: Scalar, item: Value) -> Bool {
-  some(original) = originals.get(key) else return true
-  item is :record(parcel) and has_parcels_of(matching.pieces, parcel, original)
-}
-
-// The merged parcel isn't new, and nor is any inside it.
-spec fn gains_none(matching: Matching, originals: Parcels, key: Scalar, item: Value) -> Bool {
-  some(original) = originals.get(key) else return false
-  item is :record(parcel) and has_parcels_of(matching.pieces, original, parcel)
+// This is `parcel_has_no`, for originals that are looked up by key.
+spec fn merged_has_no(
+  event: Event,
+  matching: Matching,
+  moves: Moves,
+  originals: Parcels,
+  key: Scalar,
+  item: Value,
+) -> Bool {
+  :record(parcel) = item else return false
+  original = moves.original(originals, key)
+  (event == :loss or original is not none)
+    and has_no(event, matching.pieces, moves.at_parcel(key), original else Record {}, parcel)
 }
 
 spec fn notes_items(
   was: [Change],
   now: [Change],
   matching: Matching,
+  moves: Moves,
   originals: Parcels,
   keys: Parcels,
   items: [Value],
@@ -84,14 +89,31 @@ spec fn notes_items(
     and notes_parcels(
       was,
       now,
-      every i, item in items { loses_none(matching, originals, keys.key_at(i), item) },
-      every i, item in items { gains_none(matching, originals, keys.key_at(i), item) },
+      every i, item in items {
+        merged_has_no(:loss, matching, moves, originals, keys.key_at(i), item)
+      },
+      every i, item in items {
+        merged_has_no(:gain, matching, moves, originals, keys.key_at(i), item)
+      },
     )
+}
+
+proof fn finds_original(
+  key: Scalar,
+  moves: Moves,
+  was: [Value],
+  originals: Parcels,
+  key_path: [Text],
+) {
+  require parcels.are_listed(originals, was, key_path)
+  claim identical(original_of(key, moves, was, key_path), moves.original(originals, key))
 }
 
 // What holds of each merged parcel and its original holds of the two lists.
 proof fn compare_lists(
+  event: Event,
   matching: Matching,
+  moves: Moves,
   was: [Value],
   originals: Parcels,
   now: [Value],
@@ -99,41 +121,41 @@ proof fn compare_lists(
 ) {
   require parcels.are_listed(originals, was, matching.customer_key), now.size == wanted.size
   require every i, item in now { key_in(item, matching.customer_key) == wanted.key_at(i) }
-  claim list_has_parcels_of(matching, was, now)
-    == every i, item in now { gains_none(matching, originals, wanted.key_at(i), item) }
-  claim list_has_parcels_of(matching, now, was)
-    == ((every key, _ in originals { wanted.has(key) })
-      and every i, item in now { loses_none(matching, originals, wanted.key_at(i), item) })
+  claim list_has_no(event, matching, moves, was, now)
+    == ((event == :gain or every key, _ in originals { moves.keeps(wanted, key) })
+      and every i, item in now {
+        merged_has_no(event, matching, moves, originals, wanted.key_at(i), item)
+      })
 
   prove every i, item in now {
-    list_has_parcel(matching, was, item) == gains_none(matching, originals, wanted.key_at(i), item)
+    parcel_has_no(event, matching, moves, was, item)
+      == merged_has_no(event, matching, moves, originals, wanted.key_at(i), item)
+  } by {
+    finds_original(wanted.key_at(i), moves, was, originals, matching.customer_key)
   }
 
   prove every j, original in was {
-    if not wanted.has(originals.key_at(j)) { not list_has_parcel(matching, now, original) }
-  }
-
-  prove every j, original in was {
-    every i, item in now {
-      if originals.key_at(j) == wanted.key_at(i) {
-        list_has_parcel(matching, now, original)
-          == loses_none(matching, originals, wanted.key_at(i), item)
-      }
-    }
+    replacement.is_kept(matching, moves, original, now) == moves.keeps(wanted, originals.key_at(j))
   }
 }
 
 // A piece doesn't add or remove the parcels of those that were merged before it.
-proof fn compare_earlier(pieces: [Piece], original: Record, before: Record, after: Record) {
+proof fn compare_earlier(
+  pieces: [Piece],
+  moves: Moves,
+  original: Record,
+  before: Record,
+  after: Record,
+) {
   require every piece in pieces { meaning.look_the_same(piece, before, after) }
-  claim has_parcels_of(pieces, original, before) == has_parcels_of(pieces, original, after)
-  claim has_parcels_of(pieces, before, original) == has_parcels_of(pieces, after, original)
+  claim has_no(:loss, pieces, moves, original, before)
+    == has_no(:loss, pieces, moves, original, after)
+  claim has_no(:gain, pieces, moves, original, before)
+    == has_no(:gain, pieces, moves, original, after)
 
   prove every piece in pieces {
-    lists_have_parcels_of(piece, original, before) == lists_have_parcels_of(piece, original, after)
-      and lists_have_parcels_of(piece, before, original)
-        == lists_have_parcels_of(piece, after, original)
+    replacement.compare_the_same(piece, moves, original, before, original, after)
   } by {
-    replacement.lists_compare_the_same(piece, original, before, original, after)
+    replacement.lists_compare_the_same(piece, moves, original, before, original, after)
   }
 }

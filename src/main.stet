@@ -76,9 +76,11 @@ fn run(options: Options) {
     every shipments.correct returned correction { io.printed() == correction.text }
   }
 
-  // Replacing a parcel is allowed just if the agent asked for it.
-  claim before shipments.correct(_, _, _, is_allowed, _) {
-    options.command is :backward(_, _, _, flags) and is_allowed == flags.allow_replace
+  // Replacing a parcel is allowed just if the agent asked for it, and moves only come from a file.
+  claim before shipments.correct(_, _, _, is_allowed, pairings) {
+    options.command is :backward(_, _, _, flags)
+      and is_allowed == flags.allow_replace
+      and (flags.moves is not none or pairings.is_empty())
   }
 
   // A run whose report couldn't be written doesn't pass for a success.

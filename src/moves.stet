@@ -20,10 +20,18 @@ pub type Moves {
   pub readonly right: Names,
 }
 
-// With no moves, every parcel is found by its key.
 pub fn Moves.empty() -> Moves {
   nowhere = Names.new([]).nowhere()
   Moves { origins: Frozen.of(Map<Size, Origin>()), left: nowhere, right: nowhere }
+}
+
+pub spec fn Moves.is_empty(self) -> Bool { @left.is_empty() and @right.is_empty() }
+
+// With no moves, no parcel at any depth is named or taken, so each is found by its key.
+pub proof fn empty_moves_name_nothing(moves: Moves, piece: Piece, key: Scalar) {
+  require moves.is_empty()
+  claim moves.origin(key) is none and not moves.takes(key)
+  claim moves.through(piece).is_empty() and moves.at_parcel(key).is_empty()
 }
 
 pub fn Moves.through(self, piece: Piece) -> Moves {
@@ -77,6 +85,9 @@ pub fn resolve(
   is_unedited: Bool,
   pairings: [Pairing],
 ) -> Moves {
+  // No parcel is named twice on one side.
+  claim if succeeds { are_one_to_one(pairings) }
+
   left = Names.new(pairings.map(pairing => pairing.left))
   right = Names.new(pairings.map(pairing => pairing.right))
   var origins = Map<Size, Origin>(), outcomes = Map<Size, Outcome>()
@@ -86,6 +97,11 @@ pub fn resolve(
 
   var left_lines = Map<Name, Int>(), right_lines = Map<Name, Int>()
   for position, pairing in pairings {
+    invariant are_one_to_one(pairings[..position])
+    invariant every i in 0..position {
+      left_lines.has(pairings[i].left) and right_lines.has(pairings[i].right)
+    }
+
     line = pairing.line
     reason: Text = if left_lines.put(pairing.left, line) is some(earlier) {
       "the parcel on the left is already named on line {earlier}"
@@ -112,6 +128,14 @@ pub fn resolve(
   }
 
   moves
+}
+
+spec fn are_one_to_one(pairings: [Pairing]) -> Bool {
+  every j in 0..pairings.size {
+    every i in 0..j {
+      pairings[i].left != pairings[j].left and pairings[i].right != pairings[j].right
+    }
+  }
 }
 
 // What's left tells which match a parcel belongs to, since no two pieces make the same field.

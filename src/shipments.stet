@@ -24,9 +24,13 @@ pub fn correct(
   allow_replace: Bool = false,
   pairings: [Pairing] = [],
 ) -> Correction {
-  // Sending back an unedited record gives the original, byte for byte.
+  // Sending back an unedited record gives the original, byte for byte, unless a move is refused.
   claim if convert(mapping, original) returns sent and alike_fields(sent.carrier, edited.fields) {
-    succeeds and result.text == original and result.changes.is_empty()
+    if succeeds {
+      result.text == original and result.changes.is_empty()
+    } else {
+      not pairings.is_empty()
+    }
   }
 
   // The text of an accepted correction, mapped forward again, gives the edited record.
@@ -37,11 +41,12 @@ pub fn correct(
   // Unless it's the original, it holds just the data of a record that has kept every hidden field.
   // That record hasn't both lost a parcel and gained one, unless that's allowed.
   claim if succeeds and result.text != original {
+    moves = find_moves(mapping, original, edited, false, pairings)
     any merged: Record {
       alike_fields(read_document(result.text).record.fields, merged.fields)
-        and keeps_hidden(mapping.pieces, read_document(original).record, merged)
+        and keeps_hidden(mapping.pieces, moves, read_document(original).record, merged)
         and (allow_replace
-          or not replaces_parcel(mapping.pieces, read_document(original).record, merged))
+          or not replaces_parcel(mapping.pieces, moves, read_document(original).record, merged))
     }
   }
 
@@ -68,15 +73,29 @@ pub fn correct(
 }
 
 // An edit that only adds parcels, or only removes them, doesn't have to be allowed.
-pub proof fn only_replacement_needs_allowing(mapping: Mapping, original: Str, edited: Record) {
-  claim if correct(mapping, original, edited, allow_replace: true) returns allowed
-      and merge(mapping, original, edited, Moves.empty()) returns draft
+pub proof fn only_replacement_needs_allowing(
+  mapping: Mapping,
+  original: Str,
+  edited: Record,
+  pairings: [Pairing],
+) {
+  claim if correct(
+    mapping,
+    original,
+    edited,
+    allow_replace: true,
+    pairings: pairings,
+  ) returns allowed
+      and find_moves(mapping, original, edited, false, pairings) returns moves
+      and merge(mapping, original, edited, moves) returns draft
       and not replaces_parcel(
         mapping.pieces,
+        moves,
         read_document(original).record,
         draft.document.record,
       ) {
-    correct(mapping, original, edited, allow_replace: false).text == allowed.text
+    correct(mapping, original, edited, allow_replace: false, pairings: pairings).text
+      == allowed.text
   }
 }
 
@@ -87,6 +106,8 @@ fn find_moves(
   is_unedited: Bool,
   pairings: [Pairing],
 ) -> Moves {
+  claim if pairings.is_empty() { succeeds and result.is_empty() }
+
   if pairings.is_empty() { return Moves.empty() }  // That saves reading the original again.
   resolve(mapping, read_document(original).record, edited.fields, is_unedited, pairings)
 }
