@@ -130,8 +130,6 @@ proof fn compare_lists(
   prove every i, item in now {
     parcel_has_no(event, matching, moves, was, item)
       == merged_has_no(event, matching, moves, originals, wanted.key_at(i), item)
-  } by {
-    finds_original(wanted.key_at(i), moves, was, originals, matching.customer_key)
   }
 
   prove every j, original in was {
