@@ -22,6 +22,22 @@ cmp long.json merged.json
 cmp expected.json merged.json
 grep -q '^100,001 changes' report
 
+# Every parcel is rekeyed, so each keeps its place and its bin.
+seq 100000 | awk '{ printf "parcels[code=%d] -> parcels[code=%d]\n", $1, 100001 - $1 }' > moves.txt
+"$PROGRAM" backward long.map long.json edited.json --moves moves.txt > merged.json 2> report
+awk '/"id"/ { $2 = (100001 - $2) ","; $4 = "2," } 1' long.json | cmp - merged.json
+grep -q '^200,000 changes' report
+
+# Every parcel moves from a pallet that's removed to one that's added.
+echo "match pallets by id -> units by sscc { $(cat long.map) }" > pallets.map
+echo "{\"pallets\": [$(sed '1s/{/{"id": "P1", /' long.json)]}" > pallets.json
+echo "{\"units\": [$(sed '1s/{/{"sscc": "P2", /' carrier.json)]}" > edited.json
+seq 100000 | sed 's/.*/units[sscc="P1"].parcels[code=&] -> units[sscc="P2"].parcels[code=&]/' > moves.txt
+"$PROGRAM" backward pallets.map pallets.json edited.json --moves moves.txt --allow-replace > merged.json 2> report
+sed s/P1/P2/ pallets.json | tr -d ' \n' > expected.json
+tr -d ' \n' < merged.json | cmp - expected.json
+grep -q '^100,002 changes' report
+
 repeat() { awk -v text="$1" 'BEGIN { for (i = 0; i < 999; i++) printf "%s", text }'; }
 
 echo "$(repeat 'nest a -> x {') rename b -> y $(repeat '}')" > deep.map
