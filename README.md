@@ -73,21 +73,55 @@ The second command prints this. Each box still has its own shelf, which the carr
   `chose "ground" for speed, which could also be "economy"`.
 - Parcels can be reordered, added or removed, and a removed one takes its hidden fields with it. An
   edit that both removes and adds parcels may really be a changed key, so it needs `--allow-replace`.
-  A key itself can't be corrected.
+  To correct a key, use `--moves`.
 - Spacing, escapes and the order of fields don't count as edits. A number's digits do: 2.5 isn't 2.50.
+
+## Correcting a key, or moving a box
+
+With `--moves FILE`, the desk tells backward which parcel is which. In examples/relabeled.json, it has
+also corrected a barcode, and examples/moves.txt says so:
+
+    # The barcode was mistyped.
+    parcels[barcode="B1"] -> parcels[barcode="B7"]
+
+Then run:
+
+    out/shipmap backward examples/acme.map examples/order.json examples/relabeled.json \
+      --moves examples/moves.txt
+
+The box keeps its shelf, as `{ "box_id": "B7", "kg": 2.50, "shelf": "A7" }`, and the report has:
+
+    rekey boxes[box_id="B1"] as "B7"
+      for parcels, by match (line 8)
+
+Each line names a parcel in the record that forward makes, and then the same parcel in the edited
+record. Names are the carrier's, as reports write them. Comments, blank lines and line endings are as
+in a mapping. With one match inside another, this moves a box to another pallet:
+
+    units[sscc="P1"].parcels[barcode="B2"] -> units[sscc="P2"].parcels[barcode="B2"]
+
+- The lines apply all at once, so their order never matters, and keys can be swapped.
+- Any other parcel is found by its key, inside its parent's original, so boxes follow their pallet.
+- A rekeyed or moved parcel counts as neither removed nor added. In the report, its first name is the
+  one in the original. All other names are as in the corrected record.
+- A line is refused if a name finds no parcel, a parcel is named twice on one side, or the two sides
+  belong to different `match` pieces. So is one that would rekey or move a parcel in an unedited record.
 
 NOTES.md has the finer rules.
 
 ## What's proved, and what's tested
 
-Proved for every mapping and record, in runs that don't crash. The proofs start from the mapping that
-was parsed and the records that were read, and end at the merged record, before it's written.
+Proved for every mapping, record and file of moves, in runs that don't crash. The proofs start from the
+mapping that was parsed, the records that were read and the parcels that were found for the moves.
+They end at the merged record, before it's written.
 
 - If the edited record holds the same data that forward made, the result is the original file, byte
-  for byte (src/shipments.stet).
+  for byte. Only with `--moves` can it be refused instead (src/shipments.stet).
 - The merged record, mapped forward again, gives exactly the corrected record (src/backward.stet).
-- It has every hidden field as it was. Each parcel in it, at any depth, has the hidden fields of the
-  original parcel with its key, and a new parcel has none (src/hidden.stet).
+- It has every hidden field as it was. Each parcel in it, at any depth, has the hidden fields of its
+  original, and a new parcel has none. Its original is the one that was found for its move, or else the
+  one with its key in its parent's original, unless a move has taken that (src/hidden.stet).
+- Moves are refused if they name a parcel twice on one side (src/moves.stet).
 - The customer's data on the way to a mapped field, such as `a` under `rename a.b -> x`, is kept too.
   A record stays a record, a null may become one, and anything else is just as it was.
 - A customer's code stays unless its translation is edited, and a null under `split` or `match` stays
@@ -96,7 +130,8 @@ was parsed and the records that were read, and end at the merged record, before 
   choice has exactly the codes with that translation, in the table's order, and the field gets the
   first (src/backward.stet). Getting that into the report, for an added parcel too, is only tested.
 - Without `--allow-replace`, no accepted correction both loses a parcel and gains one, in any lists at
-  any depth. One that doesn't do both never needs the flag (src/replacement.stet).
+  any depth. One that doesn't do both never needs the flag. A rekeyed or moved parcel is neither lost
+  nor gained (src/replacement.stet).
 - A split cuts at the first separators, or with `on last` at the last ones (src/splitting.stet).
 - Backward succeeds only by printing the text of an accepted correction. A refused edit prints no
   record, and a run whose report couldn't be written fails (src/main.stet).
@@ -109,11 +144,14 @@ Only tested:
 
 - Reading and writing JSON. That includes that the reader misses none of the original's fields, that
   hidden ones keep their spacing and escapes, and that what forward prints can be read back.
-- Parsing mappings, whatever their line endings.
+- Parsing mappings and moves, whatever their line endings.
+- Finding the parcels that moves name, and refusing the other kinds of bad line. So it's only tested
+  that each original is either removed or in the result exactly once. Random moves are compared with
+  a model of which parcel is which (src/sample_moves.tests).
 - That each file is used in its right role, and the exit codes.
 - That fair edits are accepted, and that an original which doesn't fit its mapping is rejected.
-- That the report is complete and true. Under random mappings, with matches inside matches, a test
-  follows the report's text as a customer would. It has to end up with the printed record, and each
-  change has to name the right pieces and just the codes that were chosen (src/reports.tests).
+- That the report is complete and true. Under random mappings and moves, with matches inside matches,
+  a test follows the report's text as a customer would. It has to end up with the printed record, and
+  each change has to name the right pieces and just the codes that were chosen (src/reports.tests).
 
 The tests also have a model of one mapping, and a record of 100,000 parcels.

@@ -28,6 +28,10 @@ diff - printed <<'END'
     for parcels, by match (line 8)
 END
 
+"$PROGRAM" backward acme.map order.json relabeled.json --moves moves.txt > printed 2>&1
+grep -qF '{ "box_id": "B7", "kg": 2.50, "shelf": "A7" }' printed
+grep -qF 'rekey boxes[box_id="B1"] as "B7"' printed
+
 sed s/STD/SEA/ carrier.json > bad.json
 code=0
 "$PROGRAM" backward acme.map order.json bad.json > printed 2>&1 || code=$?
