@@ -156,7 +156,10 @@ fn merge_parcel(
     }
 
     parcel_changes.retain(change => not fills_new_parcel(change))
-    shown = without_named(matching.pieces, parcel, inside.right)
+
+    // Only the outermost new parcel is shown, and trimming it at every level would be slow.
+    arriving: Names = if place.is_in_new_parcel() { inside.right.nowhere() } else { inside.right }
+    shown = without_named(matching.pieces, parcel, arriving)
     changes.push(Change { place, action: :add_parcel(shown), choices })
   } else if moves.origin(key) is some(origin) {
     if moves.changes_list(key) {

@@ -38,7 +38,7 @@ sed s/P1/P2/ pallets.json | tr -d ' \n' > expected.json
 tr -d ' \n' < merged.json | cmp - expected.json
 grep -q '^100,002 changes' report
 
-repeat() { awk -v text="$1" 'BEGIN { for (i = 0; i < 999; i++) printf "%s", text }'; }
+repeat() { awk -v text="$1" -v n="${2:-999}" 'BEGIN { for (i = 0; i < n; i++) printf "%s", text }'; }
 
 echo "$(repeat 'nest a -> x {') rename b -> y $(repeat '}')" > deep.map
 echo "$(repeat '{"a":') {\"b\": 1} $(repeat '}')" > deep.json
@@ -46,3 +46,12 @@ echo "$(repeat '{"a":') {\"b\": 1} $(repeat '}')" > deep.json
 sed s/1/2/ carrier.json > edited.json
 "$PROGRAM" backward -q deep.map deep.json edited.json > merged.json
 sed s/1/2/ deep.json | cmp - merged.json
+
+# The innermost parcel moves, and all those around it are replaced.
+echo "$(repeat 'match a by k -> a by k {' 499) $(repeat '}' 499)" > deep.map
+echo "{$(repeat '"a": [{' 499)\"h\": true$(repeat ', "k": 1}]' 499)}" > deep.json
+"$PROGRAM" forward -q deep.map deep.json | tr 1 2 > edited.json
+echo "$(repeat 'a[k=1].' 498)a[k=1] -> $(repeat 'a[k=2].' 498)a[k=2]" > moves.txt
+"$PROGRAM" backward deep.map deep.json edited.json --moves moves.txt --allow-replace > merged.json 2> report
+grep -qF '{"h": true, "k": 2}' merged.json
+grep -q '^3 changes' report
