@@ -1,5 +1,13 @@
 # Notes
 
+## Open questions
+- Under `{ "UK" -> "GB", else keep }`, what should happen if the desk types "UK"? The ticket that added
+  `else keep` says that it goes back as it is, but it would then map forward to "GB", against rule 2.
+  So it's refused, and the refusal names "GB".
+- Under that table, a customer's "GB" also reaches the carrier as "GB". When the desk changes a code
+  to "GB", should a `chose` line offer "GB" beside "UK"? That ticket asks for the same line as before,
+  so the choice in rule 9 is only among the codes that the table lists, and there's no line.
+
 ## Rules that must always hold
 1. Sending back an unedited record gives the customer's original, byte for byte. Moves can get it
    refused, but never change it.
@@ -18,6 +26,8 @@
    was saved with.
 9. Whenever a code is chosen for the customer from several, the report says so and names all the
    others. It never says so otherwise.
+10. Under `else keep`, an unlisted code in the original never stops a run, and reaches the carrier
+    unchanged.
 
 ## Other rules
 - Records are JSON objects, one in each file.
@@ -26,8 +36,16 @@
   applies to corrections too. A mapping is rejected if it names a field of the customer's that's past
   it, counting the matches around it. Forward exits with 2 if the carrier's record would be past it,
   since that couldn't be sent back.
-- An original doesn't fit its mapping, in either direction, if it has a code that isn't in the table,
-  anything but text to split, or a list whose parcels can't be told apart. The exit code is 2.
+- An original doesn't fit its mapping, in either direction, if it has a code that isn't in a table
+  without `else keep`, a list or a record to translate, anything but text to split, or a list whose
+  parcels can't be told apart. The exit code is 2.
+- Under `else keep`, a code that the desk changes or adds goes back by the table if it's one of the
+  table's translations, and as it is if the table doesn't have it at all. One that's only on the left
+  of the table is refused (rule 2), and so is a list or a record.
+- A customer's unlisted code stays until the desk changes it, even if it's also one of the table's
+  translations. So under `{ "UK" -> "GB", else keep }`, their own "GB" doesn't become "UK".
+- `else keep` comes last in its table, and may be all of it. Commas are as for a pair, so one may
+  follow it, and none may begin a table. Any other unquoted `else` in a table is malformed.
 - A key is text or a number, and is compared exactly: 1, 1.0 and "1" are three keys.
 - A parcel that's named on the right of a line of `--moves` is the original that's named on the left.
   Any other is found by its key, inside its parent's original, and is new if there's no such original
