@@ -95,7 +95,8 @@ fn map_piece(piece: Piece, customer: Record, place: Place, edit steps: List<Step
 
 fn translate(codes: Codes, value: Value, place: Place) -> Scalar {
   if value is :scalar(code, _) and codes.get(code) is some(translated) { return translated }
-  fail Misfit { place, reason: "{one_line(value)} isn't in the table" }
+  problem = if codes.keeps_unlisted { "isn't a code" } else { "isn't in the table" }
+  fail Misfit { place, reason: "{one_line(value)} {problem}" }
 }
 
 fn split_parts(split: Split, value: Value, place: Place) -> Fields {

@@ -37,6 +37,19 @@ test "translate looks a code up" {
   expect mapped(mapping, `{"a": "0"}`) fails Misfit { reason: `"0" isn't in the table`, .. }
 }
 
+test "under else keep, any code that isn't listed is passed on, but a list or a record isn't" {
+  mapping = `translate a -> x { "UK" -> "GB", 1 -> "one", else keep }`
+  expect mapped(mapping, `{"a": "UK"}`) == `{"x": "GB"}`
+  code = each(`"FR"`, `"GB"`, `"uk"`, `""`, `"1"`, "1.0", "-1E+2", "false", "null")
+  expect mapped(mapping, "\{\"a\": {code}}") == "\{\"x\": {code}}"
+  expect mapped(mapping, `{}`) == `{}`
+  expect mapped(mapping, `{"a": []}`) fails Misfit { reason: "[] isn't a code", .. }
+  expect mapped(`translate a -> x {}`, `{"a": []}`) fails Misfit {
+    reason: "[] isn't in the table",
+    ..,
+  }
+}
+
 test "split makes the parts that are there" {
   mapping = `split a on last " " -> x, y`
   expect mapped(mapping, `{"a": "Mary Ann Evans"}`) == `{"x": "Mary Ann", "y": "Evans"}`

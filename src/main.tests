@@ -400,3 +400,65 @@ test "a box enters a pallet after that's added, and its edits are changes of the
     }
   })
 }
+
+const lenient_map = `
+  translate country -> destination { "UK" -> "GB", "EL" -> "GR", else keep }
+  translate speed -> product {
+    "ground" -> "STD"
+    "economy" -> "STD"
+    "next_day" -> "EXP"
+    else keep  # The desk fixes the rest.
+  }
+  `
+
+fn run_forward_on(mapping: Str, customer: Str) -> CommandResult {
+  write_file("m.map", mapping)
+  write_file("o.json", customer)
+  run_command("forward m.map o.json")
+}
+
+test "under else keep, an unlisted code reaches the carrier as it is" with scenarios {
+  with_tool(() => {
+    expect run_forward_on(lenient_map, `{"country": "UK", "speed": "Economy", "own": 1}`)
+      == CommandResult {
+        stdout: "\{\n  \"destination\": \"GB\",\n  \"product\": \"Economy\"\n}\n",
+        stderr: `
+          country -> destination, by translate (line 1)
+          speed -> product, by translate (line 2)
+
+          `,
+      }
+
+    mapping = `
+      translate a -> w { 1 -> "one", else keep }
+      translate b -> x { else keep }
+      translate c -> y { "else" -> "E" else keep }
+      translate d -> z { else keep }
+      `
+    expect run_forward_on(mapping, `{"a": 1.0, "b": null, "c": "else"}`) == CommandResult {
+      stdout: "\{\n  \"w\": 1.0,\n  \"x\": null,\n  \"y\": \"E\"\n}\n",
+      stderr: `
+        a -> w, by translate (line 1)
+        b -> x, by translate (line 2)
+        c -> y, by translate (line 3)
+        d is absent, so there's no z, by translate (line 4)
+
+        `,
+    }
+  })
+}
+
+test "a record in place of a code, or an else keep that isn't last, has exit code 2"
+    with scenarios {
+  with_tool(() => {
+    expect run_forward_on(lenient_map, `{"country": {"code": "FR"}, "speed": "ground"}`)
+      == failed(2, `o.json: country doesn't fit translate (line 1): {"code": "FR"} isn't a code`)
+
+    mapping = `
+      rename ref -> reference
+      translate country -> destination { else keep, "UK" -> "GB" }
+      `
+    expect run_forward_on(mapping, `{"country": "UK"}`)
+      == failed(2, "m.map:2:47: expected }, since else keep comes last")
+  })
+}

@@ -64,14 +64,20 @@ fn Parser.nest(edit self, base: [Text]) -> Rule {
   :nest(target, @rest_of_block(inner_base))
 }
 
-// translate SOURCE -> TARGET { CODE -> CODE ... }
+// translate SOURCE -> TARGET { CODE -> CODE ... [else keep] }
 fn Parser.translate(edit self, base: [Text]) -> Rule {
   source = @path(base)
   @input.expect_token("->")
   target = @target()
   @input.expect_token("\{")
-  var codes = Map<Scalar, Scalar>()
+  var codes = Map<Scalar, Scalar>(), keeps_unlisted = false
   while not @input.eat_token("}") {
+    if @input.eat_keyword("else", name_bytes) {
+      @rest_of_else_keep()
+      keeps_unlisted = true
+      break
+    }
+
     start = @next_offset()
     code = @code()
     if codes.has(code) {
@@ -83,7 +89,14 @@ fn Parser.translate(edit self, base: [Text]) -> Rule {
     _ = @input.eat_token(",")
   }
 
-  :link(source, :translate(target, Codes.new(codes)))
+  :link(source, :translate(target, Codes.new(codes, keeps_unlisted)))
+}
+
+// Reads from just after a table's `else` to the end of the table.
+fn Parser.rest_of_else_keep(edit self) {
+  @expect_keyword("keep")
+  _ = @input.eat_token(",")
+  if not @input.eat_token("}") { fail @input.error("expected }, since else keep comes last") }
 }
 
 fn Parser.code(edit self) -> Scalar {

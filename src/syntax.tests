@@ -45,6 +45,41 @@ test "a code is any JSON scalar, and the customer's can't repeat" {
   expect problem(`translate a -> b { GB -> 2 }`) == "1:20: expected a JSON value"
 }
 
+fn parsed_table(entries: Str) -> Codes {
+  :link(_, :translate(_, codes)) =
+    parse("translate a -> b \{{entries}}").pieces[0].rule else panic("the piece is a translate")
+  codes
+}
+
+test "a table may end with else keep, with or without commas" {
+  (before, after) = (each(" ", ",", ", # the rest\r"), each("", ",", " , # the rest\n"))
+  else_keep = each("else keep", "else # what?\n keep")
+  expect parsed_table("1 -> 2{before}{else_keep}{after}")
+    == Codes.new(Map.of_pairs([(Scalar.number("1"), Scalar.number("2"))]), keeps_unlisted: true)
+  expect parsed_table(else_keep + after) == Codes.new(Map(), keeps_unlisted: true)
+}
+
+test "a quoted else is an ordinary code, and else is still a field's name" {
+  expect parsed_table(`"else" -> "keep"`)
+    == Codes.new(Map.of_pairs([(Scalar.text("else"), Scalar.text("keep"))]))
+  expect problem(`translate else -> keep { else keep } rename keep -> else`) == "none"
+}
+
+test "any other use of else in a table is a mistake" {
+  not_last = "expected }, since else keep comes last"
+  expect problem(`translate a -> b { else keep, 1 -> 2 }`) == "1:31: {not_last}"
+  expect problem(`translate a -> b { else keep else keep }`) == "1:30: {not_last}"
+  expect problem(`translate a -> b { else keep,, }`) == "1:30: {not_last}"
+  expect problem(`translate a -> b { else keep`) == "1:29: {not_last}"
+  expect problem("translate a -> b \{ else {each("", "-> 1", "drop", "keeps", `"keep"`)} }")
+    .ends_with(": expected the word keep")
+  expect problem(`translate a -> b { else -> 1 }`) == "1:25: expected the word keep"
+  expect problem(`translate a -> b { 1 -> else keep }`) == "1:25: expected a JSON value"
+  expect problem(`translate a -> b { , else keep }`) == "1:20: expected a JSON value"
+  expect problem(`translate a -> b { elsekeep }`) == "1:20: expected a JSON value"
+  expect problem(`translate a -> b { "else" keep }`).starts_with("1:27: expected")
+}
+
 test "a split needs a separator and two different fields" {
   expect problem(`split a -> x, y`) == "1:9: expected the word on"
   expect problem(`split a on "" -> x, y`) == "1:12: a separator can't be empty"
@@ -147,6 +182,10 @@ const every_piece = `
   translate b -> v { # codes
     "\r" -> 1,
     null -> "é"
+  }
+  translate g -> t {
+    1 -> 2
+    else keep # the rest
   }
   nest c -> w {
     split d on last "\r" -> x, y

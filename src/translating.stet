@@ -7,6 +7,7 @@ pub type Synonyms = Frozen<List<Scalar>>
 
 pub type Codes {
   pub readonly translations: Map<Scalar, Scalar>,  // by the customer's code, in the table's order
+  pub readonly keeps_unlisted: Bool,               // The table ends with `else keep`.
   by_translation: Map<Scalar, Synonyms>,
 }
   // Looking up a translation finds just the codes that have it, in the table's order.
@@ -48,7 +49,7 @@ spec fn are_listed(synonyms: Synonyms?, codes: [Scalar]) -> Bool {
   if synonyms is some(found) { found.value == codes and codes.size > 0 } else { codes.size == 0 }
 }
 
-pub fn Codes.new(take translations: Map<Scalar, Scalar>) -> Codes {
+pub fn Codes.new(take translations: Map<Scalar, Scalar>, keeps_unlisted: Bool = false) -> Codes {
   var by_translation = Map<Scalar, Synonyms>()
   for at in 0..translations.size {
     invariant is_index(by_translation, translations, at)
@@ -58,11 +59,14 @@ pub fn Codes.new(take translations: Map<Scalar, Scalar>) -> Codes {
     synonyms.edit_value(list => list.push(code))
   }
 
-  Codes { translations, by_translation }
+  Codes { translations, keeps_unlisted, by_translation }
 }
 
 // Returns the carrier's code for one of the customer's.
-pub fn Codes.get(self, code: Scalar) -> read Scalar? { @translations.get(code) }
+pub fn Codes.get(self, code: Scalar) -> read Scalar? {
+  if @translations.get(code) is some(translation) { return translation }
+  if @keeps_unlisted { code } else { none }
+}
 
-// Returns none if no code has this translation.
+// Returns none if no listed code has this translation.
 pub fn Codes.synonyms(self, translation: Scalar) -> Synonyms? { @by_translation.get(translation) }
