@@ -252,12 +252,21 @@ fn convert_back(
 }
 
 // Several of the customer's codes may share a translation. The original one stays if it can, and
-// otherwise the first in the table is chosen.
+// otherwise the first in the table is chosen. Under `else keep`, any other code goes back as it is,
+// unless it would then be translated.
 fn translate_back(codes: Codes, was: Value?, edited: Value?, place: Place) -> Value? {
   value = try edited
   if value is :scalar(wanted, _) {
     if was is some(:scalar(code, _)) and codes.get(code) == wanted { return was }
     if codes.synonyms(wanted) is some(synonyms) { return :scalar(synonyms.value[0], none) }
+  }
+
+  if codes.keeps_unlisted {
+    :scalar(code, _) = value else fail Refusal { place, reason: "{one_line(value)} isn't a code" }
+    translation = codes.translations.get(code) else return :scalar(code, none)
+    reason = "{scalar_text(code)} can't go back as it is, "
+      + "since the table would translate it to {scalar_text(translation)}"
+    fail Refusal { place, reason }
   }
 
   choices = Set.of(codes.translations.values()).map(code => scalar_text(code)).join(", ")

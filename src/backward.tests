@@ -154,6 +154,38 @@ test "an added parcel's choices follow the mapping's order, and an inner list's"
   ]
 }
 
+const country = `rename b -> y  translate a -> x { "UK" -> "GB", 1 -> "one", else keep }`
+
+test "under else keep, a code that the table doesn't have goes back as it is, with no choice" {
+  code = each(`"IE"`, `"uk"`, `"1"`, "1.0", "true", "null")
+  original = each(`{"h": 0, "a": "UK"}`, `{"h": 0, "a": "FR"}`, `{"h": 0}`)
+  expect merged(country, original, "\{\"x\": {code}}") == "\{\"h\": 0, \"a\": {code}}"
+  expect report(country, original, "\{\"x\": {code}}").lines()
+    is ["1 change for the customer:", _, "    for x, by translate (line 1)"]
+}
+
+test "under else keep, a translation goes back by the table, unless the customer's code fits" {
+  original = each(`{"h": 0, "a": "FR"}`, `{"h": 0}`)
+  expect merged(country, original, `{"x": "GB"}`) == `{"h": 0, "a": "UK"}`
+  expect report(country, original, `{"x": "GB"}`).lines().size == 3
+  expect merged(country, `{"a": "G\u0042"}`, `{"x": "GB", "y": 1}`) == `{"a": "G\u0042", "b": 1}`
+  expect merged(country, `{"a": "FR"}`, `{}`) == `{}`
+}
+
+test "under else keep, a code that wouldn't map forward to itself is refused" {
+  refused = "x is refused by translate (line 1): "
+  original = each(`{"a": "UK"}`, `{"a": "FR"}`, `{}`)
+  expect merged(country, original, `{"x": "UK"}`)
+    == refused + `"UK" can't go back as it is, since the table would translate it to "GB"`
+  expect merged(country, original, `{"x": {}}`) == refused + `{} isn't a code`
+}
+
+test "under else keep, a code that's on both sides of the table is a translation" {
+  mapping = `translate a -> x { 1 -> 2, 2 -> 1, 3 -> 3, 4 -> 5, 5 -> 6, else keep }`
+  (edited, code) = each((1, 2), (2, 1), (3, 3), (5, 4), (6, 5))
+  expect merged(mapping, `{"a": 0}`, "\{\"x\": {edited}}") == "\{\"a\": {code}}"
+}
+
 const town = `split town on ", " -> city, zip  rename b -> y`
 
 test "edited parts are joined" {

@@ -462,3 +462,80 @@ test "a record in place of a code, or an else keep that isn't last, has exit cod
       == failed(2, "m.map:2:47: expected }, since else keep comes last")
   })
 }
+
+fn run_lenient_backward(customer: Str, edited: Str) -> CommandResult {
+  write_file("m.map", lenient_map)
+  write_file("o.json", customer)
+  write_file("e.json", edited)
+  run_command("backward m.map o.json e.json")
+}
+
+test "under else keep, the desk can fix an unlisted code, or give one" with scenarios {
+  with_tool(() => {
+    expect run_lenient_backward(
+      `{"country": "FR", "speed": "Economy", "own": 1}`,
+      `{"destination": "FR", "product": "STD"}`,
+    )
+      == CommandResult {
+        stdout: `{"country": "FR", "speed": "ground", "own": 1}`,
+        stderr: `
+          1 change for the customer:
+            change speed from "Economy" to "ground"
+              for product, by translate (line 2)
+              chose "ground" for speed, which could also be "economy"
+
+          `,
+      }
+
+    expect run_lenient_backward(
+      `{"country": "UK", "speed": "economy", "own": 1}`,
+      `{"destination": "IE", "product": "STD"}`,
+    )
+      == CommandResult {
+        stdout: `{"country": "IE", "speed": "economy", "own": 1}`,
+        stderr: `
+          1 change for the customer:
+            change country from "UK" to "IE"
+              for destination, by translate (line 1)
+
+          `,
+      }
+  })
+}
+
+test "under else keep, a list in place of a code is refused" with scenarios {
+  with_tool(() => {
+    expect run_lenient_backward(
+      `{"country": "UK", "speed": "ground"}`,
+      `{"destination": ["FR"], "product": "STD"}`,
+    ) == failed(1, `destination is refused by translate (line 1): ["FR"] isn't a code`)
+  })
+}
+
+test "else keep works in rekeyed and added parcels" with scenarios {
+  with_tool(() => {
+    mapping = `
+      match boxes by id -> parcels by barcode {
+        translate origin -> made_in { "UK" -> "GB", else keep, }
+      }
+      `
+    customer =
+      `{"boxes": [{"id": "B1", "origin": "CN", "shelf": "A7"}, ` + `{"id": "B2", "shelf": "C2"}]}`
+    edited = `{"parcels": [{"barcode": "B7", "made_in": "CN"}, `
+      + `{"barcode": "B2", "made_in": "DE"}, {"barcode": "B3", "made_in": "VN"}]}`
+    expect run_with_moves(mapping, customer, edited, b1_is_b7) == CommandResult {
+      stdout: `{"boxes": [{"id": "B7", "origin": "CN", "shelf": "A7"}, `
+        + `{"id": "B2", "shelf": "C2", "origin": "DE"}, {"id": "B3", "origin": "VN"}]}`,
+      stderr: `
+        3 changes for the customer:
+          rekey boxes[id="B1"] as "B7"
+            for parcels, by match (line 1)
+          add boxes[id="B2"].origin as "DE"
+            for parcels[barcode="B2"].made_in, by match (line 1) > translate (line 2)
+          add to boxes the parcel {"id": "B3", "origin": "VN"}
+            for parcels, by match (line 1)
+
+        `,
+    }
+  })
+}
