@@ -219,7 +219,7 @@ fn credit(shapes: [Shape], hops: [Hop]) -> Text {
     outer = if is_in_parcel { "{fields}[code={keys.remove(0)}]." } else { "{fields}." }
     keyword = match shape.kind {
       :rename => "rename"
-      :translate => "translate"
+      :translate(_) => "translate"
       :split(_) => "split"
       :nest(_) => "nest"
       :parcels(_, _) => "match"
@@ -240,7 +240,7 @@ fn guesses(shapes: [Shape], outer: Str, was: Tree?, now: Tree) -> List<Text> {
     after = get(now, shape.source) else continue
     field = outer + shape.source.map(name => ".{field_paths.name_text(name)}").join("")
     match shape.kind {
-      :translate if after == tree("1") and before != after => {
+      :translate(_) if after == tree("1") and before != after => {
         lines.push("    chose 1 for {field.trim_prefix(".")}, which could also be 2")
       }
       :nest(inner) => lines += guesses(inner, field, before, after)

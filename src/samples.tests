@@ -18,7 +18,7 @@ pub data Shape { line: Int, source: List<Text>, kind: Kind }
 
 pub type Kind =
   | rename
-  | translate
+  | translate(keeps_unlisted: Bool)
   | split(is_from_end: Bool)
   | nest(List<Shape>)
   | parcels(key_path: List<Text>, List<Shape>)
@@ -50,7 +50,7 @@ fn any_shapes(edit rng: Rng, edit last_line: Int, depth: Int) -> List<Shape> {
     source = way + [one_of(edit rng, ["m{line}", "m to {line}"])]
     match rng.below(if depth == 0 { 3 } else { 6 }) {
       0 => Shape { line, source, kind: :rename }
-      1 => Shape { line, source, kind: :translate }
+      1 => Shape { line, source, kind: :translate(rng.below(2) == 0) }
       2 => Shape { line, source, kind: :split(rng.below(2) == 0) }
       3 => Shape { line, source: way, kind: :nest(any_shapes(edit rng, edit last_line, depth - 1)) }
       else => {
@@ -68,7 +68,10 @@ fn mapping_text(shapes: [Shape]) -> Text {
       (source, n) = (shape.source.map(name => json.quote(name)).join("."), shape.line)
       match shape.kind {
         :rename => "rename {source} -> x{n}"
-        :translate => "translate {source} -> x{n} \{ 1 -> true, 2 -> true, null -> 0 }"
+        :translate(keeps_unlisted) => {
+          ending = if keeps_unlisted { "else keep" } else { "" }
+          "translate {source} -> x{n} \{ 1 -> true, 2 -> true, null -> 0 {ending} }"
+        }
         :split(is_from_end) =>
           "split {source} on {if is_from_end { "last" } else { "" }} \"--\" -> x{n}, y{n}, z{n}"
         :nest(inner) => "nest {source} -> x{n} \{\n{mapping_text(inner)} }"
@@ -130,7 +133,8 @@ fn vary(edit rng: Rng, edit record: Tree, shapes: [Shape], base: [Text], freedom
         `[{"c":2,"b":1}]`,
         `{}`,
       ]
-      :translate => ["1", "2"]
+      :translate(false) => ["1", "2"]
+      :translate(true) => ["1", "2", "1.0", `"é"`, "true", "0"]  // The last two are translations.
       :split(_) => [`""`, `"b"`, `"b---é"`, `"b--é--d--e"`, `"-------"`]
       :nest(inner) => {
         vary(edit rng, edit record, inner, path, freedom)

@@ -117,6 +117,67 @@ test "both directions and the report match the model" (first: Shipment, second: 
     == model_report(was, now)
 }
 
+// A model of one table. There are few codes, so that one is often on both sides of it.
+table Code   | json: Str {
+  one        | "1"
+  one_point  | "1.0"
+  quoted_one | `"1"`
+  yes        | "true"
+  blank      | "null"
+}
+
+data Table { pairs: Map<Code, Code>, has_else_keep: Bool }
+
+fn Table.mapping(self) -> Mapping {
+  pairs = @pairs.map((code, translation) => "{code.json} -> {translation.json}").join(", ")
+  syntax.parse("translate a -> x \{ {pairs} {if @has_else_keep { "else keep" } else { "" }} }")
+}
+
+fn Table.sent(self, code: Code) -> Code? {
+  if @has_else_keep and not @pairs.has(code) { code } else { @pairs.get(code) }
+}
+
+// The codes that the customer is offered. They get the first, and with none the edit is refused.
+fn Table.offered(self, was: Code?, edited: Code) -> List<Code> {
+  if was is some(own) and @sent(own) == edited { return [own] }
+  listed = @pairs.keys().filter(code => @pairs.get(code) == edited)
+  if listed.is_empty() and @sent(edited) == edited { [edited] } else { listed }
+}
+
+fn record_with(name: Str, code: Code?) -> Text {
+  if code is some(it) { "\{\"{name}\": {it.json}}" } else { `{}` }
+}
+
+test "under any table, both directions and the choices match the model" (codes: Table) {
+  mapping = codes.mapping()
+  was = each([none] + Code.all.map(code => some(code)))
+  original = record_with("a", was)
+  sent: Code? = if was is some(own) { codes.sent(own) } else { none }
+  if was is not none and sent is none {
+    expect convert(mapping, original) fails forward.Misfit { .. }
+    return
+  }
+
+  expect writing.one_line(:record(Record { fields: convert(mapping, original).carrier }))
+    == record_with("x", sent)
+
+  for code in Code.all {
+    edited = read_document(record_with("x", code)).record
+    offered = codes.offered(was, code)
+    if offered.is_empty() {
+      expect correct(mapping, original, edited) fails Refusal { .. }
+      continue
+    }
+
+    correction = correct(mapping, original, edited)
+    expect tree(correction.text) == tree(record_with("a", offered[0]))
+    others = offered[1..].map(other => other.json).join(", ")
+    line = "    chose {offered[0].json} for a, which could also be {others}"
+    expect reports.change_lines(correction.changes).filter(it => it.contains("chose"))
+      == if others.is_empty() { [] } else { [line] }
+  }
+}
+
 // This calls the merge itself, since `correct` doesn't need it for an unedited record.
 test "under any mapping, a piece whose fields aren't edited changes nothing" (seed: u64) {
   var rng = random.new(seed)
