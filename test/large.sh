@@ -38,6 +38,18 @@ sed s/P1/P2/ pallets.json | tr -d ' \n' > expected.json
 tr -d ' \n' < merged.json | cmp - expected.json
 grep -q '^100,002 changes' report
 
+# Under else keep, half of the codes are in a long table, and the other half pass through it.
+table=$(seq 1 2 100000 | sed 's/.*/& -> -&/')
+echo "match boxes by id -> parcels by code { translate from -> origin { $table else keep } }" > keep.map
+record boxes '{"id": %d, "from": %d}' 1 100000 > codes.json
+"$PROGRAM" forward -q keep.map codes.json > carrier.json
+test "$(grep -c '"origin": -[0-9]*[13579]$' carrier.json)" = 50000
+test "$(grep -c '"origin": [0-9]*[02468]$' carrier.json)" = 50000
+sed '/"origin"/s/$/.5/' carrier.json > edited.json
+"$PROGRAM" backward keep.map codes.json edited.json > merged.json 2> report
+sed -E 's/([0-9]*[13579])\}/-\1}/; s/([0-9])\}/\1.5}/' codes.json | cmp - merged.json
+grep -q '^100,000 changes' report
+
 repeat() { awk -v text="$1" -v n="${2:-999}" 'BEGIN { for (i = 0; i < n; i++) printf "%s", text }'; }
 
 echo "$(repeat 'nest a -> x {') rename b -> y $(repeat '}')" > deep.map
