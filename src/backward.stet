@@ -232,6 +232,22 @@ fn convert_back(
     notes_choice(changes[(old changes).size..], place, candidates(conversion, was, result), result)
   }
 
+  // A code is refused only if no code of the customer's would give it, so an unedited one never is.
+  claim if fails
+      and conversion is :translate(target, codes)
+      and edited.get(target) is some(:scalar(wanted, _)) {
+    every code: Scalar { codes.get(code) != wanted }
+  }
+
+  // A new code is the table's first with that translation. If there's none, it's the desk's own.
+  claim if succeeds
+      and conversion is :translate(target, codes)
+      and edited.get(target) is some(:scalar(wanted, _))
+      and not identical(result, was) {
+    listed = translating.codes_for(codes.translations, codes.translations.size, wanted)
+    result is some(:scalar(code, _)) and code == (listed.first() else wanted)
+  }
+
   now: Value? = match conversion {
     :rename(target) => edited.get(target)
     :translate(target, codes) => translate_back(codes, was, edited.get(target), place)

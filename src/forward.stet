@@ -69,6 +69,18 @@ fn map_piece(piece: Piece, customer: Record, place: Place, edit steps: List<Step
     if shows(piece, customer, wanted) { succeeds and is_share(result, [piece], wanted) }
   }
 
+  // A listed code is translated. Any other passes unchanged under `else keep`, and otherwise fails.
+  claim if piece.rule is :link(source, :translate(target, codes))
+      and field_paths.value_at(customer, source) is some(:scalar(code, _)) {
+    if codes.keeps_unlisted or codes.translations.has(code) {
+      succeeds
+        and result.get(target) is some(:scalar(sent, _))
+        and sent == (codes.translations.get(code) else code)
+    } else {
+      fails
+    }
+  }
+
   var made: Fields = Map()
   match piece.rule {
     :nest(target, pieces) => {
