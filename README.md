@@ -59,7 +59,7 @@ The second command prints this. Each box still has its own shelf, which the carr
 | `rename a.b -> x` | Copies a value of any kind. | |
 | `nest a -> x { pieces }` | Puts what the pieces make in a record `x`. They read inside `a`, which can be left out. | An `x` that's empty or isn't a record |
 | `split a on ", " -> x, y` | Cuts text into two or more parts at its first separators, or with `on last` at its last ones. With too few, the later parts are absent. | Parts that wouldn't split the same way once joined |
-| `translate a -> x { "air" -> 1 }` | Looks up a code, which is text, a number, true, false or null. | A code that isn't in the table |
+| `translate a -> x { "air" -> 1 }` | Looks up a code, which is text, a number, true, false or null. | A code that isn't in the table, unless that ends with `else keep` |
 | `match a by id -> x by code { pieces }` | Maps each parcel of a list by the pieces, and renames its key. | A missing or repeated key |
 
 - A name with anything but ASCII letters, digits and `_` goes in double quotes.
@@ -75,6 +75,23 @@ The second command prints this. Each box still has its own shelf, which the carr
   edit that both removes and adds parcels may really be a changed key, so it needs `--allow-replace`.
   To correct a key, use `--moves`.
 - Spacing, escapes and the order of fields don't count as edits. A number's digits do: 2.5 isn't 2.50.
+
+## Letting other codes pass through
+
+A table that ends with `else keep` only has to list the codes that differ:
+
+    translate country -> destination { "UK" -> "GB", "EL" -> "GR", else keep }
+
+Forward sends "UK" as "GB", and any unlisted code as it is, so "FR" stays "FR". Going back:
+
+| The desk changes "FR" to | The customer gets |
+|-|-|
+| "GB", one of the table's translations | "UK" |
+| "IE", which the table doesn't have | "IE" |
+| "UK", which is only on the table's left | Nothing. It's refused, since "UK" would reach the carrier as "GB". |
+
+`else keep` comes last, and may be the whole table. A list or a record still isn't a code. A `chose` line
+names only codes that the table lists.
 
 ## Correcting a key, or moving a box
 
@@ -126,8 +143,13 @@ They end at the merged record, before it's written.
   A record stays a record, a null may become one, and anything else is just as it was.
 - A customer's code stays unless its translation is edited, and a null under `split` or `match` stays
   unless it's filled in. A renamed or split value that holds the same data isn't respelled.
-- As a field is merged, a choice is noted just if it gets a new code that shares its translation. The
-  choice has exactly the codes with that translation, in the table's order, and the field gets the
+- As a field is mapped forward, a listed code gets its translation. Under `else keep`, any other code
+  is passed on unchanged and never fails. Without it, any other code fails (src/forward.stet).
+- As a field is merged, its table refuses a code only if no code of the customer's would give it. A new
+  code is the table's first with that translation, or if there's none, the desk's own
+  (src/backward.stet).
+- As a field is merged, a choice is noted just if it gets a new code whose translation several listed
+  codes share. The choice has exactly those codes, in the table's order, and the field gets the
   first (src/backward.stet). Getting that into the report, for an added parcel too, is only tested.
 - Without `--allow-replace`, no accepted correction both loses a parcel and gains one, in any lists at
   any depth. One that doesn't do both never needs the flag. A rekeyed or moved parcel is neither lost
@@ -154,4 +176,4 @@ Only tested:
   a test follows the report's text as a customer would. It has to end up with the printed record, and
   each change has to name the right pieces and just the codes that were chosen (src/reports.tests).
 
-The tests also have a model of one mapping, and a record of 100,000 parcels.
+The tests also have models of one mapping and of any small table, and a record of 100,000 parcels.
