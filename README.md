@@ -128,48 +128,53 @@ NOTES.md has the finer rules.
 
 ## What's proved, and what's tested
 
-Proved for every mapping, record and file of moves, in runs that don't crash. The proofs start from the
-mapping that was parsed, the records that were read and the parcels that were found for the moves.
-They end at the merged record, before it's written.
+The proofs hold for every mapping and record, in runs that don't crash. They leave out two things:
 
-- If the edited record holds the same data that forward made, the result is the original file, byte
-  for byte. Only with `--moves` can it be refused instead (src/shipments.stet).
-- The merged record, mapped forward again, gives exactly the corrected record (src/backward.stet).
-- It has every hidden field as it was. Each parcel in it, at any depth, has the hidden fields of its
-  original, and a new parcel has none. Its original is the one that was found for its move, or else the
-  one with its key in its parent's original, unless a move has taken that (src/hidden.stet).
-- Moves are refused if they name a parcel twice on one side (src/moves.stet).
-- The customer's data on the way to a mapped field, such as `a` under `rename a.b -> x`, is kept too.
-  A record stays a record, a null may become one, and anything else is just as it was.
-- A customer's code stays unless its translation is edited, and a null under `split` or `match` stays
-  unless it's filled in. A renamed or split value that holds the same data isn't respelled.
-- As a field is mapped forward, a listed code gets its translation. Under `else keep`, any other code
-  is passed on unchanged and never fails. Without it, any other code fails (src/forward.stet).
-- As a field is merged, its table refuses a code only if no code of the customer's would give it. A new
-  code is the table's first with that translation, or if there's none, the desk's own
+- Reading the files and writing JSON. The rules below are about the data once it's been read.
+- Working out which original each parcel comes from, when there's a file of moves. The rules on hidden
+  fields and `--allow-replace` take that answer on trust, even for a parcel that no line names. With no
+  moves, it's proved that a parcel's original is the one with its key in the same list.
+
+Proved of a whole correction:
+
+- Sending back the data that forward made gives the original, byte for byte. Only `--moves` can get it
+  refused (src/shipments.stet).
+- An accepted correction, mapped forward again, gives exactly the edited record (src/backward.stet).
+- Hidden fields stay as they were, unless their parcel is removed. Each parcel, at any depth, has those
+  of its original, and a new parcel has none (src/hidden.stet).
+- Data on the way to a mapped field, such as `a` under `rename a.b -> x`, is never overwritten, except
+  that a null may become a record (src/hidden.stet).
+- What the desk didn't edit stays as the customer had it: their code, their null under `split` or
+  `match`, and the spelling of a renamed or split value (src/hidden.stet).
+- An edit needs `--allow-replace` if it both removes and adds parcels, in any lists, and never
+  otherwise. A rekeyed or moved parcel counts as neither (src/replacement.stet).
+- Backward succeeds only by printing an accepted correction. A refused edit prints no record, and a
+  run fails if its report can't be written (src/main.stet).
+
+Proved of a single step:
+
+- Going forward, a listed code gets its translation. An unlisted one passes unchanged under
+  `else keep`, and fails without it (src/forward.stet).
+- Going back, a table refuses a code only if forward could never make it. A changed or added code
+  becomes the table's first with that translation, or if there's none, stays as the desk typed it
   (src/backward.stet).
-- As a field is merged, a choice is noted just if it gets a new code whose translation several listed
-  codes share. The choice has exactly those codes, in the table's order, and the field gets the
-  first (src/backward.stet). Getting that into the report, for an added parcel too, is only tested.
-- Without `--allow-replace`, no accepted correction both loses a parcel and gains one, in any lists at
-  any depth. One that doesn't do both never needs the flag. A rekeyed or moved parcel is neither lost
-  nor gained (src/replacement.stet).
+- A choice is noted if several listed codes fit a changed or added code, and never otherwise. It has
+  all of them, in the table's order. Printing it as a `chose` line is only tested (src/backward.stet).
 - A split cuts at the first separators, or with `on last` at the last ones (src/splitting.stet).
-- Backward succeeds only by printing the text of an accepted correction. A refused edit prints no
-  record, and a run whose report couldn't be written fails (src/main.stet).
+- The check on moves refuses a parcel that's named twice on one side (src/moves.stet).
 
-Checked on every correction: the text to be printed is read again. It has to hold just the merged
-record's data, hidden fields included, and to map forward to the edited record. If it didn't, the
-program would crash and print no record.
+Checked on every correction: the text to be printed is read again. It has to hold exactly the
+customer's corrected data, hidden fields included, and to map forward to the edited record. If it
+didn't, the program would crash and print no record.
 
 Only tested:
 
 - Reading and writing JSON. That includes that the reader misses none of the original's fields, that
   hidden ones keep their spacing and escapes, and that what forward prints can be read back.
 - Parsing mappings and moves, whatever their line endings.
-- Finding the parcels that moves name, and refusing the other kinds of bad line. So it's only tested
-  that each original is either removed or in the result exactly once. Random moves are compared with
-  a model of which parcel is which (src/sample_moves.tests).
+- That every line of a file of moves is checked and applied, and so that each original is either
+  removed or in the result exactly once. Random moves are compared with a model of which parcel is
+  which (src/sample_moves.tests).
 - That each file is used in its right role, and the exit codes.
 - That fair edits are accepted, and that an original which doesn't fit its mapping is rejected.
 - That the report is complete and true. Under random mappings and moves, with matches inside matches,
