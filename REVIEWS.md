@@ -38,3 +38,46 @@ harm come first.
 5. **A wide mapping costs memory for each piece of each parcel, even if the field is absent.** With 100
    renames in a match, one edit among 100,000 parcels of two fields (2.4 MB) takes 13 s and 2.3 GB, even
    with `--quiet`. With 20 renames it takes 4 s and 0.7 GB.
+
+## 2027-01-08, a second look where the first didn't (4abfaf3)
+
+**No bug found.**
+
+### What was tried, on the built program
+- About 39,000 random cases of each of these, with no crash or disagreement:
+  - JSON with a few bytes damaged, against Python's reader held to NOTES.md's rules.
+  - The example's mapping, records or moves damaged likewise. Each accepted edit mapped forward again.
+  - Originals with wild spacing and escapes. Unedited ones came back byte for byte, and hidden values
+    kept their spelling while parcels were edited, added, removed and reordered.
+- 1,500 shipments of up to 40 pallets of up to 60 boxes, with keys inside a label record, reused on
+  every pallet, and rekeyed or moved at random. The records matched a model, and so did following the
+  reports, which had up to 1,758 changes.
+- Every Unicode character in a key, raw and escaped, with the names in forward's report copied into a
+  file of moves.
+- Odd file names, and options that were empty, joined, shortened or out of place.
+- Output to a terminal, a socket and a pipe, blocking or not, and to a reader that stalled for 70 s.
+  Also signals during a run, and the deepest nesting with a 256 KB stack limit. No run exited with 0
+  having lost output.
+- Other large shapes, each under 5 s: 10,000 pieces, 400,000 codes with one translation, 100,000 long
+  and nearly equal keys, moves across 50,000 pallets, long separators that nearly match, and a number
+  of 3 million digits.
+
+### For the owner to decide
+None of these breaks SPEC.md, README.md or NOTES.md. The likeliest to do harm come first.
+
+1. **Nothing ties an edit to the original that it was made from.** In a copy of examples/order.json,
+   make the order A-2000, for Bob Roy, with door code 9999. Backward with examples/corrected.json exits
+   with 0, and prints Ann Lee's order A-1042 with Bob's door code. The report does show the number and
+   the name changing. In the same way, a stale edit undoes what the customer has changed since.
+2. **Moves that are used again on the corrected record undo a swap.** Take
+   `match b by id -> p by c { rename kg -> w }`, and moves that swap keys 1 and 2. The first round gives
+   `{"id":2,"kg":5,"h":"x"}` and `{"id":1,"kg":5,"h":"y"}`. With that as the original, the same moves
+   and one more weight fixed, box 2 has "y" again, with no flag. The report shows the rekeys and a reorder.
+3. **Forward's report names a part that a split didn't make.** For README.md's own example it prints
+   `ship_to.town -> consignee.city + consignee.postcode`, though the record has no postcode. A wholly
+   absent field gets "is absent, so there's no …", so the desk could take the postcode as sent.
+4. **A change to an invisible character looks like no change.** Under `rename a -> x`, correcting
+   `"LS1\u00a04AP"` or `"LS1\u200b 4AP"` to `"LS1 4AP"` shows on a terminal as
+   `change a from "LS1 4AP" to "LS1 4AP"`. Should those be escaped too, as direction marks are?
+5. **A `#` that touches a name begins a comment.** `rename a -> ref#1` makes the field `ref`, and exits
+   with 0. Other characters that need quotes, as in `größe`, get an error.
