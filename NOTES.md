@@ -1,12 +1,7 @@
 # Notes
 
 ## Open questions
-- Under `{ "UK" -> "GB", else keep }`, what should happen if the desk types "UK"? The ticket that added
-  `else keep` says that it goes back as it is, but it would then map forward to "GB", against rule 2.
-  So it's refused, and the refusal names "GB".
-- Under that table, a customer's "GB" also reaches the carrier as "GB". When the desk changes a code
-  to "GB", should a `chose` line offer "GB" beside "UK"? That ticket asks for the same line as before,
-  so the choice in rule 9 is only among the codes that the table lists, and there's no line.
+None.
 
 ## Rules that must always hold
 1. Sending back an unedited record gives the customer's original, byte for byte. Moves can get it
@@ -24,8 +19,8 @@
    needs it. A rekeyed or moved parcel counts as neither.
 8. A mapping or a file of moves gives the same records, reports and errors, whichever line endings it
    was saved with.
-9. Whenever a code is chosen for the customer from several, the report says so and names all the
-   others. It never says so otherwise.
+9. Whenever a code is chosen for the customer from several that the table lists, the report says so
+   and names all the others. It never says so otherwise.
 10. Under `else keep`, an unlisted code in the original never stops a run, and reaches the carrier
     unchanged.
 
@@ -40,8 +35,12 @@
   without `else keep`, a list or a record to translate, anything but text to split, or a list whose
   parcels can't be told apart. The exit code is 2.
 - Under `else keep`, a code that the desk changes or adds goes back by the table if it's one of the
-  table's translations, and as it is if the table doesn't have it at all. One that's only on the left
-  of the table is refused (rule 2), and so is a list or a record.
+  table's translations, and as it is if the table doesn't have it at all. A list or a record is
+  refused.
+- A code that's only on a table's left is refused (rule 2). Under `{ "UK" -> "GB", else keep }`, the
+  desk can't type "UK", and the refusal names "GB".
+- A `chose` line names only listed codes. Under that table, a change to "GB" goes back as "UK" with no
+  such line, though an unlisted "GB" would do too.
 - A customer's unlisted code stays until the desk changes it, even if it's also one of the table's
   translations. So under `{ "UK" -> "GB", else keep }`, their own "GB" doesn't become "UK".
 - `else keep` comes last in its table, and may be all of it. Commas are as for a pair, so one may
