@@ -539,3 +539,53 @@ test "else keep works in rekeyed and added parcels" with scenarios {
     }
   })
 }
+
+const order_map = `
+  rename order_no -> reference
+  match boxes by id -> parcels by barcode { rename kg -> weight }
+  nest ship_to -> consignee { rename contact -> name }
+  `
+
+const order = `{"order_no": "A-1", "boxes": [{"id": "B1", "kg": 5, "shelf": "A7"}, `
+  + `{"id": "B2", "kg": 7, "shelf": "C2"}]}`
+
+test "an original in which the mapping finds nothing has exit code 2, whatever the edit"
+    with scenarios {
+  with_tool(() => {
+    (mapping, customer) = each(
+      (order_map, `{"reference": "A-1", "parcels": [{"barcode": "B1", "weight": 5}]}`),
+      (order_map, `{"orderNumber": "A-1", "ship_to": "Ann Lee, Leeds", "boxes": null}`),
+      (order_map, `{}`),
+      ("", `{"order_no": "A-1"}`),
+    )
+    misfit = failed(2, "o.json: the mapping finds nothing in this record")
+    expect run_forward_on(mapping, customer) == misfit
+    expect run_command("forward m.map o.json --quiet") == misfit
+
+    edited = each(`{"reference": "A-1", "parcels": [{"barcode": "B1", "weight": 6}]}`, `{}`)
+    write_file("e.json", edited)
+    expect run_command("backward m.map o.json e.json") == misfit
+  })
+}
+
+test "an empty edited record is refused, before any moves are checked" with scenarios {
+  with_tool(() => {
+    reason = "the edited record is empty, so the result couldn't go forward again"
+    refused = failed(1, "the edit is refused: {reason}")
+    expect run_with_moves(order_map, order, each(`{}`, " \{ }\n"), b1_is_b7) == refused
+    expect run_command("backward m.map o.json e.json" + each("", " --allow-replace")) == refused
+  })
+}
+
+test "one field is enough, even an empty list or a null" with scenarios {
+  with_tool(() => {
+    (customer, field) =
+      each((`{"boxes": []}`, `"parcels": []`), (`{"order_no": null}`, `"reference": null`))
+    sent = run_forward_on(order_map, customer).stdout
+    expect sent == "\{\n  {field}\n}\n"
+
+    write_file("o.json", order)
+    write_file("e.json", sent)
+    expect run_command("backward -q m.map o.json e.json") == CommandResult { stdout: customer }
+  })
+}
