@@ -70,6 +70,13 @@ fn run(options: Options) {
   // A refused edit prints no record.
   claim if shipments.correct failed _ { fails and io.printed() == "" }
 
+  // Forward succeeds only by printing a record that has a field, and nothing else.
+  claim if succeeds and options.command is :forward(_, _) {
+    any shipments.convert returned mapped {
+      not mapped.carrier.is_empty() and io.printed() == writing.indented(mapped.carrier)
+    }
+  }
+
   // Backward succeeds only by printing a correction that was checked, and nothing else.
   claim if succeeds and options.command is :backward(_, _, _, _) { shipments.correct returned _ }
   claim if succeeds {

@@ -14,6 +14,14 @@ import ./writing
 pub data Correction { text: Text, changes: List<Change> }
 
 pub fn convert(mapping: Mapping, original: Str) -> Mapped {
+  // The carrier never gets an empty record, and one field of any kind is enough.
+  claim if succeeds { not result.carrier.is_empty() }
+  claim if read_document(original) returns document
+      and forward.run(mapping, document.record) returns made
+      and not made.carrier.is_empty() {
+    succeeds and identical(result, made)
+  }
+
   forward.run(mapping, read_document(original).record)
 }
 
@@ -24,6 +32,15 @@ pub fn correct(
   allow_replace: Bool = false,
   pairings: [Pairing] = [],
 ) -> Correction {
+  // A correction starts from a record that has something for the carrier, and ends with one.
+  claim if succeeds {
+    convert(mapping, original) returns sent and not sent.carrier.is_empty()
+  }
+
+  claim if succeeds {
+    convert(mapping, result.text) returns sent and not sent.carrier.is_empty()
+  }
+
   // Sending back an unedited record gives the original, byte for byte, unless a move is refused.
   claim if convert(mapping, original) returns sent and alike_fields(sent.carrier, edited.fields) {
     if succeeds {
