@@ -23,6 +23,7 @@ None.
    and names all the others. It never says so otherwise.
 10. Under `else keep`, an unlisted code in the original never stops a run, and reaches the carrier
     unchanged.
+11. Forward never prints an empty record, and it succeeds on every record that backward prints.
 
 ## Other rules
 - Records are JSON objects, one in each file.
@@ -55,8 +56,9 @@ None.
   Spaces may go between the parts of a name, and a field's name may be quoted, as in a mapping.
 - A well-formed name finds no parcel if its fields or its key's name aren't the mapping's, or its key
   is true, false or null.
-- Moves are checked before the rest of the edit, and the earliest bad line is given. Only if they're
-  all good is an unedited record refused, for the first line that would rekey or move a parcel.
+- An empty edited record is refused once all the files have been read and the original is known to fit.
+  Moves are checked next, before the rest of the edit, and the earliest bad line is given. Only if
+  they're all good is an unedited record refused, for the first line that would rekey or move a parcel.
 - An edit that leaves out a list removes it and its parcels, and the report shows each parcel whole.
   That needs no flag, unless the edit also adds a parcel elsewhere (rule 7).
 - `split` and `match` treat the customer's null as absent, and leave it unless the desk fills it in.

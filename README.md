@@ -12,6 +12,11 @@ The record goes to standard output, and what the pieces did goes to standard err
 `--quiet`. No file is changed. The exit code is 1 if the edit is refused, 2 if an argument or a file
 can't be used, and 3 if the record or the report can't be written.
 
+If the carrier's record for an original would be `{}`, both directions say that `the mapping finds
+nothing`, and exit with 2. Otherwise an edited record of `{}` is refused, since the result couldn't go
+forward again. One field is enough, even an empty list or a null, **so a wrong file that shares a
+mapped field still passes.**
+
 ## An example
 
 examples/acme.map is a mapping for examples/order.json:
@@ -135,11 +140,17 @@ The proofs hold for every mapping and record, in runs that don't crash. They lea
   fields and `--allow-replace` take that answer on trust, even for a parcel that no line names. With no
   moves, it's proved that a parcel's original is the one with its key in the same list.
 
+Proved of forward:
+
+- It succeeds only by printing a record that has a field (src/main.stet). One field of any kind passes
+  that check (src/shipments.stet).
+
 Proved of a whole correction:
 
 - Sending back the data that forward made gives the original, byte for byte. Only `--moves` can get it
   refused (src/shipments.stet).
 - An accepted correction, mapped forward again, gives exactly the edited record (src/backward.stet).
+- The mapping finds something both in its original and in its result (src/shipments.stet).
 - Hidden fields stay as they were, unless their parcel is removed. Each parcel, at any depth, has those
   of its original, and a new parcel has none (src/hidden.stet).
 - Data on the way to a mapped field, such as `a` under `rename a.b -> x`, is never overwritten, except

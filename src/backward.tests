@@ -40,9 +40,9 @@ test "fields are changed, added and removed, and the rest is left as it was writ
 }
 
 test "a nest is a record with something in it, or is absent" {
-  mapping = `nest a -> x { rename b -> y }`
-  original = `{"a": {"b": 1, "hidden": 2}}`
-  expect merged(mapping, original, `{}`) == `{"a": {"hidden": 2}}`
+  mapping = `nest a -> x { rename b -> y }  rename c -> z`
+  original = `{"a": {"b": 1, "hidden": 2}, "c": 0}`
+  expect merged(mapping, original, `{"z": 0}`) == `{"a": {"hidden": 2}, "c": 0}`
   expect merged(mapping, original, `{"x": {}}`)
     == "x is refused by nest (line 1): an empty record is never made, so remove it altogether"
   expect merged(mapping, original, `{"x": null}`)
@@ -53,22 +53,23 @@ test "a nest is a record with something in it, or is absent" {
 
 test "a new field doesn't overwrite the customer's data" {
   mine = each(`"mine"`, `["mine"]`, `[{"b": 2}]`, "[]", `""`, "0", "false")
-  expect merged("rename a.b -> x", "\{\"a\": {mine}}", `{"x": 1}`)
+  edited = `{"x": 1, "y": 0}`
+  expect merged("rename a.b -> x  rename d -> y", "\{\"a\": {mine}, \"d\": 0}", edited)
     == "x is refused by rename (line 1): the customer's a isn't a record, so it can't hold this"
-  expect merged("rename a.b.c -> x", "\{\"a\": \{\"b\": {mine}}}", `{"x": 1}`)
+  expect merged("rename a.b.c -> x  rename d -> y", "\{\"a\": \{\"b\": {mine}}, \"d\": 0}", edited)
     == "x is refused by rename (line 1): the customer's a.b isn't a record, so it can't hold this"
 }
 
 test "data on the way to an absent field is left alone" {
   mine = each(`"mine"`, `[{"b": 2}]`, `{}`, "null")
-  expect merged("rename a.b -> x  rename c -> y", "\{\"a\": {mine}}", `{"y": 1}`)
+  expect merged("rename a.b -> x  rename c -> y", "\{\"a\": {mine}, \"c\": 0}", `{"y": 1}`)
     == "\{\"a\": {mine}, \"c\": 1}"
 }
 
 test "a correction that would be too deep to read is refused" {
   edited = `{"x":` + "[".repeat(1000) + "]".repeat(1000) + "}"
-  expect read_document(merged("rename a -> x", `{}`, edited)).record.fields.has("a")
-  expect merged("rename a.b -> x", `{}`, edited)
+  expect read_document(merged("rename a -> x", `{"a": 0}`, edited)).record.fields.has("a")
+  expect merged("rename a.b -> x", `{"a": {"b": 0}}`, edited)
     == "the edit is refused: the customer's record would be unreadable: "
       + "this is nested more than 1000 levels deep"
 }
@@ -76,8 +77,8 @@ test "a correction that would be too deep to read is refused" {
 test "a shared code goes back to the original one, or else to the first in the table" {
   mapping = `rename b -> y  translate a -> x { "road" -> "STD", "rail" -> "STD", "air" -> "EXP" }`
   expect merged(mapping, `{"a": "rail"}`, `{"x": "STD", "y": 1}`) == `{"a": "rail", "b": 1}`
-  expect merged(mapping, each(`{"a": "air"}`, `{}`), `{"x": "STD"}`).contains(`"a": "road"`)
-  expect merged(mapping, `{"a": "air"}`, `{}`) == `{}`
+  expect merged(mapping, each(`{"a": "air"}`, `{"b": 1}`), `{"x": "STD"}`).contains(`"a": "road"`)
+  expect merged(mapping, `{"a": "air", "b": 1}`, `{"y": 1}`) == `{"b": 1}`
   expect merged(mapping, `{"a": "air"}`, `{"x": "road"}`)
     == `x is refused by translate (line 1): "road" isn't one of the table's codes ["STD", "EXP"]`
 }
@@ -108,8 +109,12 @@ test "a code that's chosen for a changed or added field is reported with all the
 }
 
 test "no choice is reported if one code fits, or the customer's code stays or is removed" {
-  original = each(`{"speed": "ground"}`, `{"speed": "economy"}`, `{"speed": 3}`)
-  edited = each(`{"product": "EXP"}`, `{"product": "STD", "reference": "A"}`, `{}`)
+  original = `{"ref": "A", "speed": ` + each(`"ground"`, `"economy"`, "3") + "}"
+  edited = each(
+    `{"reference": "A", "product": "EXP"}`,
+    `{"reference": "B", "product": "STD"}`,
+    `{"reference": "A"}`,
+  )
   expect report(speed, original, edited).lines() is ["1 change for the customer:", _, _]
 }
 
@@ -158,23 +163,24 @@ const country = `rename b -> y  translate a -> x { "UK" -> "GB", 1 -> "one", els
 
 test "under else keep, a code that the table doesn't have goes back as it is, with no choice" {
   code = each(`"IE"`, `"uk"`, `"1"`, "1.0", "true", "null")
-  original = each(`{"h": 0, "a": "UK"}`, `{"h": 0, "a": "FR"}`, `{"h": 0}`)
-  expect merged(country, original, "\{\"x\": {code}}") == "\{\"h\": 0, \"a\": {code}}"
-  expect report(country, original, "\{\"x\": {code}}").lines()
+  original = `{"h": 0, "b": 1` + each(`, "a": "UK"}`, `, "a": "FR"}`, "}")
+  edited = "\{\"y\": 1, \"x\": {code}}"
+  expect merged(country, original, edited) == "\{\"h\": 0, \"b\": 1, \"a\": {code}}"
+  expect report(country, original, edited).lines()
     is ["1 change for the customer:", _, "    for x, by translate (line 1)"]
 }
 
 test "under else keep, a translation goes back by the table, unless the customer's code fits" {
-  original = each(`{"h": 0, "a": "FR"}`, `{"h": 0}`)
-  expect merged(country, original, `{"x": "GB"}`) == `{"h": 0, "a": "UK"}`
-  expect report(country, original, `{"x": "GB"}`).lines().size == 3
+  original = each(`{"h": 0, "b": 1, "a": "FR"}`, `{"h": 0, "b": 1}`)
+  expect merged(country, original, `{"x": "GB", "y": 1}`) == `{"h": 0, "b": 1, "a": "UK"}`
+  expect report(country, original, `{"x": "GB", "y": 1}`).lines().size == 3
   expect merged(country, `{"a": "G\u0042"}`, `{"x": "GB", "y": 1}`) == `{"a": "G\u0042", "b": 1}`
-  expect merged(country, `{"a": "FR"}`, `{}`) == `{}`
+  expect merged(country, `{"a": "FR", "b": 1}`, `{"y": 1}`) == `{"b": 1}`
 }
 
 test "under else keep, a code that wouldn't map forward to itself is refused" {
   refused = "x is refused by translate (line 1): "
-  original = each(`{"a": "UK"}`, `{"a": "FR"}`, `{}`)
+  original = each(`{"a": "UK"}`, `{"a": "FR"}`, `{"b": 1}`)
   expect merged(country, original, `{"x": "UK"}`)
     == refused + `"UK" can't go back as it is, since the table would translate it to "GB"`
   expect merged(country, original, `{"x": {}}`) == refused + `{} isn't a code`
@@ -192,20 +198,20 @@ test "edited parts are joined" {
   expect merged(town, `{"town": "Ely"}`, `{"zip": "CB7, UK", "city": "Ely"}`)
     == `{"town": "Ely, CB7, UK"}`
   expect merged(town, `{"town": "Ely, CB7"}`, `{"city": "Ely"}`) == `{"town": "Ely"}`
-  expect merged(town, `{"town": "Ely, CB7"}`, `{}`) == `{}`
-  expect merged(town, `{"town": null}`, `{"city": ""}`) == `{"town": ""}`
-  expect merged(town, `{"town": null}`, `{"y": 1}`) == `{"town": null, "b": 1}`
+  expect merged(town, `{"town": "Ely, CB7", "b": 1}`, `{"y": 1}`) == `{"b": 1}`
+  expect merged(town, `{"town": null, "b": 1}`, `{"city": "", "y": 1}`) == `{"town": "", "b": 1}`
+  expect merged(town, `{"town": null, "b": 0}`, `{"y": 1}`) == `{"town": null, "b": 1}`
 }
 
 test "parts that wouldn't come back the same are refused" {
   refused = "city + zip is refused by split (line 1): "
-  expect merged(town, `{}`, `{"city": "Ely, Cambs", "zip": "CB7"}`)
+  expect merged(town, `{"b": 1}`, `{"city": "Ely, Cambs", "zip": "CB7"}`)
     == refused + `"Ely, Cambs, CB7" would split differently, as "Ely" + "Cambs, CB7"`
-  expect merged(town, `{}`, `{"zip": "CB7"}`) == refused + "there can't be zip without city"
-  expect merged(town, `{}`, `{"city": "Ely", "zip": 7}`) == refused + "zip has to be text"
+  expect merged(town, `{"b": 1}`, `{"zip": "CB7"}`) == refused + "there can't be zip without city"
+  expect merged(town, `{"b": 1}`, `{"city": "Ely", "zip": 7}`) == refused + "zip has to be text"
 
   // Neither part has the separator in it, but the join has an earlier one.
-  expect merged(`split a on "--" -> city, zip`, `{}`, `{"city": "a-", "zip": "b"}`)
+  expect merged(`split a on "--" -> city, zip`, `{"a": ""}`, `{"city": "a-", "zip": "b"}`)
     == refused + `"a---b" would split differently, as "a" + "-b"`
 }
 
@@ -237,8 +243,11 @@ test "a removed parcel is reported with its hidden fields" {
 
 test "a whole list can be emptied, removed or added" {
   expect merged(boxes, two_boxes, `{"parcels": []}`) == `{"boxes": []}`
-  expect merged(boxes, two_boxes, `{}`) == `{}`
-  expect merged(boxes, `{"boxes": null}`, `{"parcels": [{"code": 1}]}`) == `{"boxes": [{"id": 1}]}`
+
+  mapping = boxes + " rename b -> y"
+  expect merged(mapping, two_boxes.replace("]", `], "b": 1`), `{"y": 1}`) == `{"b": 1}`
+  expect merged(mapping, `{"boxes": null, "b": 1}`, `{"parcels": [{"code": 1}], "y": 1}`)
+    == `{"boxes": [{"id": 1}], "b": 1}`
 }
 
 test "parcels that can't be told apart are refused" {

@@ -9,7 +9,7 @@ import ./translating { Codes }
 import ./values { Fields, Record, Scalar, Value, alike, alike_fields }
 import ./writing { one_line }
 
-// The customer's record doesn't suit the piece at this place.
+// The customer's record doesn't suit the piece at this place, or at the top, the whole mapping.
 pub data Misfit { place: Place, reason: Text }
 
 // What one piece did. If the customer's field is absent, so is the carrier's.

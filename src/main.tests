@@ -156,15 +156,15 @@ test "whatever the message, a name or a value in it is JSON that's safe on a ter
   // These cover the control characters, the line separators and the direction marks.
   odd = "-{Char(first)}{Char.of(0x2000 + u32(second)) else panic("it's a character")}"
   cases: List<(Text, Text, Text?)> = [
-    (`rename ODD -> x`, `{}`, none),
-    (`rename a -> x`, `{}`, `{"x": ODD}`),
-    (`rename a -> x`, `{}`, `{ODD: 1}`),
+    (`rename ODD -> x  rename a -> y`, `{"a": 1}`, none),
+    (`rename a -> x  rename b -> y`, `{"b": 1}`, `{"x": ODD}`),
+    (`rename a -> x  rename b -> y`, `{"b": 1}`, `{ODD: 1}`),
     (`rename a -> x`, `{ODD: 1, ODD: 2}`, none),
     (`rename a -> ODD  rename b -> ODD`, `{}`, none),
     (`translate a -> x {}`, `{"a": ODD}`, none),
-    (`translate a -> x {}`, `{}`, `{"x": ODD}`),
-    (`translate a -> x { 1 -> 2, ODD -> 2 }`, `{}`, `{"x": 2}`),
-    (`match a by id -> x by id {}`, `{}`, `{"x": [{"id": ODD}, {"id": ODD}]}`),
+    (`translate a -> x {}  rename b -> y`, `{"b": 1}`, `{"x": ODD}`),
+    (`translate a -> x { 1 -> 2, ODD -> 2 }  rename b -> y`, `{"b": 1}`, `{"x": 2}`),
+    (`match a by id -> x by id {}`, `{"a": []}`, `{"x": [{"id": ODD}, {"id": ODD}]}`),
   ]
   with_tool(
     () => for (mapping, customer, edited) in cases {

@@ -70,5 +70,7 @@ pub fn refusal_line(refusal: Refusal) -> Text {
 }
 
 pub fn misfit_line(misfit: Misfit) -> Text {
-  "{misfit.place.customer()} doesn't fit {misfit.place.pieces()}: {misfit.reason}"
+  pieces = misfit.place.pieces()
+  if pieces.is_empty() { return misfit.reason }
+  "{misfit.place.customer()} doesn't fit {pieces}: {misfit.reason}"
 }

@@ -5,8 +5,9 @@
 // hidden, and those in `ways` may lie on the way to a mapped field.
 import json { Tree }
 import random { Rng }
+import ./forward
 import ./mappings { Mapping }
-import ./shipments
+import ./reading { read_document }
 import ./syntax
 import ./values { Record }
 
@@ -29,13 +30,13 @@ pub data Sample { shapes: List<Shape>, mapping: Mapping, original: Text }
 pub fn any_sample(edit rng: Rng, has_obstacles: Bool = true) -> Sample {
   var last_line = 0
   shapes = any_shapes(edit rng, edit last_line, depth: 3)
-  original = spelled(edit rng, any_record(edit rng, shapes, has_obstacles))
+  original = spelled(edit rng, any_shipment(edit rng, shapes, has_obstacles))
   Sample { shapes, mapping: syntax.parse(mapping_text(shapes)), original }
 }
 
-// The carrier's record for one of the customer's. It's an edit that can be carried back.
+// The carrier's record for one of the customer's. Unless it's empty, it can be carried back.
 pub fn Sample.carrier_record(self, customer: Tree) -> Record {
-  Record { fields: shipments.convert(@mapping, customer.json()).carrier }
+  Record { fields: forward.run(@mapping, read_document(customer.json()).record).carrier }
 }
 
 pub fn tree(text: Str) -> Tree { Tree.read_json(text) else panic("{text} isn't JSON") }
@@ -96,11 +97,31 @@ pub fn any_record(edit rng: Rng, shapes: [Shape], has_obstacles: Bool) -> Tree {
   record
 }
 
+// A record that fits the mapping, which has to find something in it.
+pub fn any_shipment(edit rng: Rng, shapes: [Shape], has_obstacles: Bool) -> Tree {
+  loop {
+    record = any_record(edit rng, shapes, has_obstacles)
+    if has_mapped_field(shapes, record) { return record }
+  }
+}
+
+pub fn has_mapped_field(shapes: [Shape], record: Tree) -> Bool {
+  shapes.any(
+    shape => get(record, shape.source) is some(value) and match shape.kind {
+      :rename | :translate(_) => true
+      :split(_) | :parcels(_, _) => value != :null
+      :nest(inner) => has_mapped_field(inner, value)
+    }
+  )
+}
+
 // The original as the desk would like it to be. Nothing is put behind an obstacle.
 pub fn Sample.any_wish(self, edit rng: Rng, freedom: Freedom = Freedom {}) -> Tree {
-  var record = tree(@original)
-  vary(edit rng, edit record, @shapes, [], freedom)
-  record
+  loop {
+    var record = tree(@original)
+    vary(edit rng, edit record, @shapes, [], freedom)
+    if has_mapped_field(@shapes, record) { return record }
+  }
 }
 
 fn any_unmapped(edit rng: Rng, has_obstacles: Bool, depth: Int) -> Tree {

@@ -1,6 +1,6 @@
 // Both directions of a mapping, on the text of a customer's file.
 import ./backward { Change, Merged, Refusal }
-import ./forward { Mapped }
+import ./forward { Mapped, Misfit }
 import ./hidden { keeps_hidden }
 import ./mappings { Mapping }
 import ./moves { Moves, resolve }
@@ -22,7 +22,12 @@ pub fn convert(mapping: Mapping, original: Str) -> Mapped {
     succeeds and identical(result, made)
   }
 
-  forward.run(mapping, read_document(original).record)
+  mapped = forward.run(mapping, read_document(original).record)
+  if mapped.carrier.is_empty() {
+    fail Misfit { place: Place.top(), reason: "the mapping finds nothing in this record" }
+  }
+
+  mapped
 }
 
 pub fn correct(
@@ -68,6 +73,11 @@ pub fn correct(
   }
 
   is_unedited = are_same_fields(convert(mapping, original).carrier, edited.fields)
+  if edited.fields.is_empty() {
+    reason = "the edited record is empty, so the result couldn't go forward again"
+    fail Refusal { place: Place.top(), reason }
+  }
+
   moves = find_moves(mapping, original, edited, is_unedited, pairings)
   if is_unedited { return Correction { text: original, changes: [] } }
 

@@ -130,7 +130,8 @@ data Table { pairs: Map<Code, Code>, has_else_keep: Bool }
 
 fn Table.mapping(self) -> Mapping {
   pairs = @pairs.map((code, translation) => "{code.json} -> {translation.json}").join(", ")
-  syntax.parse("translate a -> x \{ {pairs} {if @has_else_keep { "else keep" } else { "" }} }")
+  ending = if @has_else_keep { "else keep" } else { "" }
+  syntax.parse("rename id -> id  translate a -> x \{ {pairs} {ending} }")
 }
 
 fn Table.sent(self, code: Code) -> Code? {
@@ -145,7 +146,7 @@ fn Table.offered(self, was: Code?, edited: Code) -> List<Code> {
 }
 
 fn record_with(name: Str, code: Code?) -> Text {
-  if code is some(it) { "\{\"{name}\": {it.json}}" } else { `{}` }
+  if code is some(it) { "\{\"id\": 0, \"{name}\": {it.json}}" } else { `{"id": 0}` }
 }
 
 test "under any table, both directions and the choices match the model" (codes: Table) {
@@ -190,10 +191,29 @@ test "under any mapping, a piece whose fields aren't edited changes nothing" (se
 test "under any mapping, a record that forward can make is accepted as an edit" (seed: u64) {
   var rng = random.new(seed)
   sample = any_sample(edit rng, has_obstacles: false)
-  edited = sample.carrier_record(samples.any_record(edit rng, sample.shapes, has_obstacles: true))
+  edited = sample.carrier_record(samples.any_shipment(edit rng, sample.shapes, has_obstacles: true))
   correction = correct(sample.mapping, sample.original, edited, allow_replace: true)
   expect are_same_fields(convert(sample.mapping, correction.text).carrier, edited.fields)
   expect correction.changes.is_empty() == (correction.text == sample.original)
+}
+
+test "under any mapping, an original or an edit is turned away just if it has no mapped field" (
+  seed: u64,
+) {
+  var rng = random.new(seed)
+  sample = any_sample(edit rng, has_obstacles: false)
+  was = samples.any_record(edit rng, sample.shapes, has_obstacles: false)
+  wish = samples.any_record(edit rng, sample.shapes, has_obstacles: true)
+  edited = sample.carrier_record(wish)
+  if not samples.has_mapped_field(sample.shapes, was) {
+    expect convert(sample.mapping, was.json()) fails Misfit { .. }
+    expect correct(sample.mapping, was.json(), edited, allow_replace: true) fails Misfit { .. }
+  } else if not samples.has_mapped_field(sample.shapes, wish) {
+    expect correct(sample.mapping, was.json(), edited, allow_replace: true) fails Refusal { .. }
+  } else {
+    text = correct(sample.mapping, was.json(), edited, allow_replace: true).text
+    expect are_same_fields(convert(sample.mapping, text).carrier, edited.fields)
+  }
 }
 
 test "under any mapping, the printed text has each parcel's own hidden fields, as they were written" (

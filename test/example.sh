@@ -40,6 +40,12 @@ diff - printed <<'END'
 shipmap: product is refused by translate (line 3): "SEA" isn't one of the table's codes ["STD", "EXP"]
 END
 
+# The carrier's record doesn't pass for the original.
+code=0
+"$PROGRAM" backward acme.map carrier.json corrected.json > printed 2>&1 || code=$?
+test "$code" = 2
+echo 'shipmap: carrier.json: the mapping finds nothing in this record' | diff - printed
+
 # Losing the record, or the report of its changes, has exit code 3.
 if [ -w /dev/full ]; then
   code=0
