@@ -589,3 +589,32 @@ test "one field is enough, even an empty list or a null" with scenarios {
     expect run_command("backward -q m.map o.json e.json") == CommandResult { stdout: customer }
   })
 }
+
+const b1_and_b2_swapped = `{"reference": "A-1", "parcels": `
+  + `[{"barcode": "B2", "weight": 5}, {"barcode": "B1", "weight": 7}]}`
+
+const swap_moves = `
+  parcels[barcode="B1"] -> parcels[barcode="B2"]
+  parcels[barcode="B2"] -> parcels[barcode="B1"]
+  `
+
+test "a second --moves has exit code 2" with scenarios {
+  with_tool(() => {
+    expect run_with_moves(order_map, order, b1_and_b2_swapped, swap_moves).exit_code == 0
+    write_file("more.txt", "# Nothing more today.\n")
+    first = "--moves" + each(" ", "=") + "moves.txt"
+    second = "--moves" + each("=", " ") + each("more.txt", "moves.txt")
+    twice = failed(2, "--moves was given twice (see --help)")
+    expect run_command("backward m.map o.json e.json {first} {second}") == twice
+    expect run_command("backward {first} m.map o.json -q e.json {second}") == twice
+  })
+}
+
+test "a flag may be repeated" with scenarios {
+  with_tool(() => {
+    stdout = run_with_moves(order_map, order, b1_and_b2_swapped, swap_moves).stdout
+    flags = "--allow-replace --quiet --allow-replace --quiet -qq"
+    expect run_command("-q backward m.map o.json e.json --moves moves.txt {flags}")
+      == CommandResult { stdout }
+  })
+}
