@@ -26,6 +26,7 @@ None.
 11. Forward never prints an empty record, and it succeeds on every record that backward prints.
 
 ## Other rules
+- `--quiet` and `--allow-replace` may be repeated. `--moves` may not, even with the same file.
 - Records are JSON objects, one in each file.
 - Files are UTF-8, with or without a byte-order mark. A record is rejected if it repeats a name, has
   half of a surrogate pair, or nests more than 1,000 levels deep. That limit protects the stack, and

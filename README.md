@@ -122,6 +122,7 @@ in a mapping. With one match inside another, this moves a box to another pallet:
 
     units[sscc="P1"].parcels[barcode="B2"] -> units[sscc="P2"].parcels[barcode="B2"]
 
+- All the lines go in one file. Giving `--moves` more than once exits with 2.
 - The lines apply all at once, so their order never matters, and keys can be swapped.
 - Any other parcel is found by its key, inside its parent's original, so boxes follow their pallet.
 - A rekeyed or moved parcel counts as neither removed nor added. In the report, its first name is the

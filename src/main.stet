@@ -50,7 +50,7 @@ fn Report.lines(self) -> List<Text> {
 }
 
 fn main() -> u8 {
-  options = cli.read<Options>("shipmap") catch e { return cli.report(e) }
+  options = cli.read<Options>("shipmap", reject_repeats: true) catch e { return cli.report(e) }
   run(options) catch failure {
     (exit_code, message) = match failure {
       :refused(message) => (1, message)
