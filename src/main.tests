@@ -618,3 +618,32 @@ test "a flag may be repeated" with scenarios {
       == CommandResult { stdout }
   })
 }
+
+test "forward's report says which of a split's parts it didn't make" with scenarios {
+  with_tool(() => {
+    mapping = `
+      split address on "," -> street, district, city, postcode
+      split who on " " -> first, family
+      split phone on " " -> area, number
+      `
+    expect run_forward_on(mapping, `{"address": "12 High St,", "who": "Ann Lee"}`)
+      == CommandResult {
+        stdout: `
+          {
+            "street": "12 High St",
+            "district": "",
+            "first": "Ann",
+            "family": "Lee"
+          }
+
+          `,
+        stderr: `
+          address -> street + district, by split (line 1)
+          address has too few parts, so there's no city + postcode, by split (line 1)
+          who -> first + family, by split (line 2)
+          phone is absent, so there's no area + number, by split (line 3)
+
+          `,
+      }
+  })
+}

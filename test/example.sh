@@ -7,6 +7,12 @@ cp "$(dirname "$0")"/../examples/* .
 "$PROGRAM" backward -q acme.map order.json carrier.json > same.json
 cmp order.json same.json
 
+"$PROGRAM" forward acme.map order.json 2>&1 | grep -F ship_to.town > printed
+diff - printed <<'END'
+ship_to.town -> consignee.city, by nest (line 4) > split (line 6)
+ship_to.town has too few parts, so there's no consignee.postcode, by nest (line 4) > split (line 6)
+END
+
 "$PROGRAM" backward acme.map order.json corrected.json > printed 2>&1
 diff - printed <<'END'
 {
