@@ -1,5 +1,8 @@
+import json { Tree }
+import random
 import ./reading { read_document }
 import ./reports
+import ./samples { Shape, any_sample, tree }
 import ./syntax
 import ./writing
 
@@ -68,4 +71,56 @@ test "match maps each parcel, if their keys tell them apart" {
     reason: "two parcels have tag.id 1",
     ..,
   }
+}
+
+// The report that's true of `sent`, a record of the carrier's. Each prefix leads up to that record.
+fn true_report(
+  shapes: [Shape],
+  sent: Tree,
+  source_prefix: Str,
+  target_prefix: Str,
+  piece_prefix: Str,
+) -> List<Text> {
+  var lines = List<Text>()
+  for shape in shapes {
+    source = source_prefix + field_paths.path_text(shape.source)
+    (target, pieces) = ("{target_prefix}x{shape.line}", piece_prefix + shape.title())
+    value: Tree = sent.get("x{shape.line}") else tree(`{}`)
+    if shape.kind is :nest(inner) {
+      inside: Text = if shape.source.is_empty() { source } else { "{source}." }
+      lines += true_report(inner, value, inside, "{target}.", "{pieces} > ")
+      continue
+    }
+
+    var made = List<Text>(), missing = List<Text>()
+    for name in shape.targets() {
+      edit names = if sent.get(name) is none { missing } else { made }
+      names.push(target_prefix + name)
+    }
+
+    if not made.is_empty() { lines.push("{source} -> {made.join(" + ")}, by {pieces}") }
+    if not missing.is_empty() {
+      reason = if made.is_empty() { "is absent" } else { "has too few parts" }
+      lines.push("{source} {reason}, so there's no {missing.join(" + ")}, by {pieces}")
+    }
+
+    if shape.kind is :parcels(key_path, inner) and value is :list(items) {
+      for item in items {
+        (id, key) = (key_path.join("."), (item.get("code") else panic("a parcel has a key")).json())
+        (box, parcel) = ("{source}[{id}={key}].", "{target}[code={key}].")
+        lines.push("{box}{id} -> {parcel}code, by {pieces} > rename (line {shape.line})")
+        lines += true_report(inner, item, box, parcel, "{pieces} > ")
+      }
+    }
+  }
+
+  lines
+}
+
+test "under any mapping, the report names a field as made just if the carrier gets it" (seed: u64) {
+  var rng = random.new(seed)
+  sample = any_sample(edit rng)
+  Mapped { carrier, steps } = run(sample.mapping, read_document(sample.original).record)
+  expect steps.map(reports.step_line)
+    == true_report(sample.shapes, tree(writing.indented(carrier)), "", "", "")
 }

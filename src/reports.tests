@@ -213,19 +213,10 @@ fn credit(shapes: [Shape], hops: [Hop]) -> Text {
   var keys = hops.filter_map(hop => if hop is :parcel(_, key) { key.json() } else { none })
   var outer = "", fields = "", names = List<Text>()
   for shape in pieces_for(shapes, name) {
-    letters: List<Text> = if shape.kind is :split(_) { ["x", "y", "z"] } else { ["x"] }
-    fields = letters.map(letter => "{outer}{letter}{shape.line}").join(" + ")
+    fields = shape.targets().map(target => outer + target).join(" + ")
     is_in_parcel = shape.kind is :parcels(_, _) and not keys.is_empty()
     outer = if is_in_parcel { "{fields}[code={keys.remove(0)}]." } else { "{fields}." }
-    keyword = match shape.kind {
-      :rename => "rename"
-      :translate(_) => "translate"
-      :split(_) => "split"
-      :nest(_) => "nest"
-      :parcels(_, _) => "match"
-    }
-
-    names.push("{keyword} (line {shape.line})")
+    names.push(shape.title())
   }
 
   "    for {fields}, by {names.join(" > ")}".replace("\u{7f}", `\u007f`)

@@ -24,6 +24,24 @@ pub type Kind =
   | nest(List<Shape>)
   | parcels(key_path: List<Text>, List<Shape>)
 
+pub fn Shape.targets(self) -> List<Text> {
+  letters: List<Text> = if @kind is :split(_) { ["x", "y", "z"] } else { ["x"] }
+  letters.map(letter => "{letter}{@line}")
+}
+
+// What a report calls the piece.
+pub fn Shape.title(self) -> Text {
+  keyword = match @kind {
+    :rename => "rename"
+    :translate(_) => "translate"
+    :split(_) => "split"
+    :nest(_) => "nest"
+    :parcels(_, _) => "match"
+  }
+
+  "{keyword} (line {@line})"
+}
+
 pub data Sample { shapes: List<Shape>, mapping: Mapping, original: Text }
 
 // An obstacle is data that isn't a record, on the way to a mapped field.
