@@ -24,6 +24,8 @@ None.
 10. Under `else keep`, an unlisted code in the original never stops a run, and reaches the carrier
     unchanged.
 11. Forward never prints an empty record, and it succeeds on every record that backward prints.
+12. Forward's report names a split's part as made just when the carrier's record has it, and otherwise
+    says that there's none.
 
 ## Other rules
 - `--quiet` and `--allow-replace` may be repeated. `--moves` may not, even with the same file.
@@ -66,6 +68,8 @@ None.
   To `rename` and `translate`, null is a value like any other.
 - Where separators overlap, `split` takes the one that begins first, and `on last` the one that ends
   last. On "--", "a---b" is "a" and "-b", or with `on last`, "a-" and "b".
+- In forward's report, an empty part of a split counts as made. Backward's `for` line names all of a
+  split's parts, made or not.
 - A field is absent if something on its path isn't a record. Adding it creates the records that are
   missing or null, and is refused if it would overwrite anything else.
 - Removing a field leaves the customer's records around it, even empty ones. Forward leaves out a nest

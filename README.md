@@ -37,6 +37,11 @@ In examples/corrected.json, the desk has added a postcode, fixed a weight and sw
     out/shipmap forward examples/acme.map examples/order.json
     out/shipmap backward examples/acme.map examples/order.json examples/corrected.json
 
+The first command's report shows that the postcode is missing:
+
+    ship_to.town -> consignee.city, by nest (line 4) > split (line 6)
+    ship_to.town has too few parts, so there's no consignee.postcode, by nest (line 4) > split (line 6)
+
 The second command prints this. Each box still has its own shelf, which the carrier never saw.
 
     {

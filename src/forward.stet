@@ -12,8 +12,9 @@ import ./writing { one_line }
 // The customer's record doesn't suit the piece at this place, or at the top, the whole mapping.
 pub data Misfit { place: Place, reason: Text }
 
-// What one piece did. If the customer's field is absent, so is the carrier's.
-pub data Step { place: Place, is_absent: Bool }
+// What one piece did. It made the first `made_count` of the carrier's fields at its place. That's
+// none if the customer's field is absent, and only some if a split found too few parts.
+pub data Step { place: Place, made_count: Size }
 
 pub data Mapped { carrier: Fields, steps: List<Step> }
 
@@ -88,16 +89,18 @@ fn map_piece(piece: Piece, customer: Record, place: Place, edit steps: List<Step
       if not fields.is_empty() { made[target] = :record(Record { fields }) }
     }
     :link(source, conversion) => {
+      step_index = steps.size  // A match's step comes before those of its parcels.
+      steps.push(Step { place, made_count: 0 })
       found = field_paths.find(customer, source)
-      is_absent = conversion.counts_as_absent(found)
-      steps.push(Step { place, is_absent })
-      if not is_absent and found is some(value) {
+      if not conversion.counts_as_absent(found) and found is some(value) {
         match conversion {
           :rename(target) => made[target] = value
           :translate(target, codes) => made[target] = :scalar(translate(codes, value, place), none)
           :split(split) => made = split_parts(split, value, place)
           :parcels(list) => made[list.target] = map_parcels(list, value, place, edit steps)
         }
+
+        steps[step_index].made_count = made.size
       }
     }
   }

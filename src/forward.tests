@@ -12,7 +12,7 @@ fn mapped(mapping: Str, customer: Str) -> Text {
 }
 
 fn report(mapping: Str, customer: Str) -> List<Text> {
-  run(syntax.parse(mapping), read_document(customer).record).steps.map(reports.step_line)
+  run(syntax.parse(mapping), read_document(customer).record).steps.flat_map(reports.step_lines)
 }
 
 test "rename carries any value, and what isn't mentioned stays hidden" {
@@ -121,6 +121,6 @@ test "under any mapping, the report names a field as made just if the carrier ge
   var rng = random.new(seed)
   sample = any_sample(edit rng)
   Mapped { carrier, steps } = run(sample.mapping, read_document(sample.original).record)
-  expect steps.map(reports.step_line)
+  expect steps.flat_map(reports.step_lines)
     == true_report(sample.shapes, tree(writing.indented(carrier)), "", "", "")
 }

@@ -44,7 +44,7 @@ type Report = steps(List<Step>) | changes(List<Change>)
 
 fn Report.lines(self) -> List<Text> {
   match self {
-    :steps(steps) => steps.map(reports.step_line)
+    :steps(steps) => steps.flat_map(reports.step_lines)
     :changes(changes) => reports.change_lines(changes)
   }
 }

@@ -69,10 +69,12 @@ pub fn Place.customer_field(self, path: [Text]) -> Text {
   joined(@customer(), ".{path_text(path)}", ".")
 }
 
-pub fn Place.carrier(self) -> Text {
-  hop = @last else return ""
+pub fn Place.carrier(self) -> Text { @carrier_fields().join(" + ") }
+
+pub fn Place.carrier_fields(self) -> List<Text> {
+  hop = @last else return []
   start = hop.outer.carrier()
-  hop.carrier.map(end => joined(start, end, ".")).join(" + ")
+  hop.carrier.map(end => joined(start, end, "."))
 }
 
 pub fn Place.pieces(self) -> Text {

@@ -23,9 +23,18 @@ pub fn printable(lines: [Text]) -> Text {
   out
 }
 
-pub fn step_line(step: Step) -> Text {
-  link = if step.is_absent { "is absent, so there's no" } else { "->" }
-  "{step.place.customer()} {link} {step.place.carrier()}, by {step.place.pieces()}"
+pub fn step_lines(step: Step) -> List<Text> {
+  (source, pieces) = (step.place.customer(), step.place.pieces())
+  targets = step.place.carrier_fields()
+  (made, missing) = (targets[..step.made_count], targets[step.made_count..])
+  var lines = List<Text>()
+  if not made.is_empty() { lines.push("{source} -> {made.join(" + ")}, by {pieces}") }
+  if not missing.is_empty() {
+    reason = if made.is_empty() { "is absent" } else { "has too few parts" }
+    lines.push("{source} {reason}, so there's no {missing.join(" + ")}, by {pieces}")
+  }
+
+  lines
 }
 
 pub fn change_lines(changes: [Change]) -> List<Text> {
