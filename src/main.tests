@@ -647,3 +647,23 @@ test "forward's report says which of a split's parts it didn't make" with scenar
       }
   })
 }
+
+test "a change to an invisible character shows in the report, and the record isn't escaped"
+    with scenarios {
+  with_tool(() => {
+    mapping = `match boxes by id -> parcels by barcode { rename zip -> postcode }`
+    customer = `{"boxes": [{"id": "é|1", "zip": "LS1_4AP", "note": "side_door"}]}`
+      .replace("|", "\u{200b}")
+      .replace("_", "\u{a0}")
+    edited = `{"parcels": [{"barcode": "é|1", "postcode": "LS1 4AP"}]}`.replace("|", "\u{200b}")
+    expect run_with_moves(mapping, customer, edited, "") == CommandResult {
+      stdout: customer.replace("LS1\u{a0}", "LS1 "),
+      stderr: `
+        1 change for the customer:
+          change boxes[id="é\u200b1"].zip from "LS1\u00a04AP" to "LS1 4AP"
+            for parcels[barcode="é\u200b1"].postcode, by match (line 1) > rename (line 1)
+
+        `,
+    }
+  })
+}
