@@ -667,3 +667,90 @@ test "a change to an invisible character shows in the report, and the record isn
     }
   })
 }
+
+const invisible_ranges: List<(u32, u32)> = [
+  (0xa0, 0xa0),
+  (0xad, 0xad),
+  (0x1680, 0x1680),
+  (0x180e, 0x180e),
+  (0x2000, 0x200d),
+  (0x202f, 0x202f),
+  (0x205f, 0x206f),
+  (0x3000, 0x3000),
+  (0xfeff, 0xfeff),
+]
+
+// Returns a word with every invisible character in it, and that word as a message has to show it.
+// The direction marks among them are tested above, and in an argument, std escapes those its own
+// way.
+fn invisible_word() -> (Text, Text) {
+  var word = "é", shown = "é"
+  for (first, last) in invisible_ranges {
+    for code in first..=last {
+      if code is 0x2066..=0x2069 { continue }
+      word.push_char(Char.of(code) else panic("it's a character"))
+      shown.add("\\u{code.hex(4)}")
+    }
+  }
+
+  (word, shown)
+}
+
+test "of all characters, just the invisible and the unsafe ones are escaped" {
+  for code in u32(0)..=0x10ffff {
+    c = Char.of(code) else continue
+    is_invisible = invisible_ranges.any(((first, last)) => first <= code <= last)
+    is_escaped = reports.printable(["{c}"]) != "{c}\n"
+    expect is_escaped == (is_invisible or c.is_unsafe_to_print())
+  }
+}
+
+test "every kind of message shows the invisible characters in a name, a key or a value"
+    with scenarios {
+  with_tool(() => {
+    (word, shown) = invisible_word()
+    write_file(
+      "m.map",
+      each(
+        `match "W" by "W" -> "W" by "W" { split b on " " -> y, "W2" }`,
+        `rename a -> x  rename "W" -> y`,
+        `rename a -> "W"  rename b -> "W"`,
+        `translate "W" -> x {}`,
+        `translate a -> "W" { 1 -> "W" }`,
+      ).replace("W", word),
+    )
+    write_file("o.json", `{"a": 1, "W": [{"W": "W", "b": "W"}]}`.replace("W", word))
+    write_file("e.json", `{"W": [{"W": "W", "y": "W", "W2": "W"}]}`.replace("W", word))
+    message = run_command(each("forward m.map o.json", "backward m.map o.json e.json")).stderr
+    expect message.contains(shown) and message.replace(shown, "").is_ascii()
+  })
+}
+
+test "an error shows the invisible characters in an argument too" with scenarios {
+  with_tool(() => {
+    (word, shown) = invisible_word()
+    write_file("empty{word}", `{}`)
+    command = each("", "forward --", "forward m.map missing", "forward m.map empty")
+    CommandResult { exit_code, stdout, stderr, .. } = run_command(command + word)
+    expect exit_code == 2 and stdout == ""
+    expect stderr.contains(shown) and stderr.replace(shown, "").is_ascii()
+  })
+}
+
+test "a name with invisible characters can be copied from a report into a file of moves"
+    with scenarios {
+  with_tool(() => {
+    (word, shown) = invisible_word()
+    mapping = `nest -> "W" { match a by id -> "W" by "W" {} }`.replace("W", word)
+    customer = `{"a": [{"id": "old\\W", "shelf": 7}]}`.replace("W", word)
+    sent = run_forward_on(mapping, customer)
+    expect sent.stdout.count(word) == 4
+
+    after_arrow = sent.stderr.lines()[1].cut_text(" -> ").1 else panic("a parcel's key is made")
+    name = after_arrow.cut(']').0 + "]"
+    expect name.count(shown) == 4
+    moves = "{name} -> {name.replace("old", "new")}"
+    expect run_with_moves(mapping, customer, sent.stdout.replace("old", "new"), moves).stdout
+      == customer.replace("old", "new")
+  })
+}
