@@ -92,4 +92,7 @@ None.
   order, and the parcels of an inner list come in that list's order. The choices for a box that moves
   into it go with that box's own changes.
 - Values in the report and in error messages are JSON, so a control character or a direction mark is
-  escaped, as in `\u200f`.
+  escaped, as in `\u200f`. So are U+00A0, U+00AD, U+1680, U+180E, U+2000 to U+200D, U+202F, U+205F to
+  U+206F, U+3000 and U+FEFF. That goes for keys, names and arguments too, and never for a printed record.
+- Two errors spell the escape of a control character or a direction mark differently: `\u{200f}` for a
+  file that can't be read, and `\xe2\x80\x8f` for an unknown command or option.

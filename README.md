@@ -85,6 +85,9 @@ The second command prints this. Each box still has its own shelf, which the carr
   edit that both removes and adds parcels may really be a changed key, so it needs `--allow-replace`.
   To correct a key, use `--moves`.
 - Spacing, escapes and the order of fields don't count as edits. A number's digits do: 2.5 isn't 2.50.
+- Reports and errors escape direction marks, and invisible characters such as a no-break space, as in
+  `change zip from "LS1\u00a04AP" to "LS1 4AP"`. NOTES.md lists them. A parcel's name can be copied into
+  a file of moves with its escapes.
 
 ## Letting other codes pass through
 

@@ -50,20 +50,25 @@ fn Report.lines(self) -> List<Text> {
 }
 
 fn main() -> u8 {
-  options = cli.read<Options>("shipmap", reject_repeats: true) catch e { return cli.report(e) }
-  run(options) catch failure {
-    (exit_code, message) = match failure {
-      :refused(message) => (1, message)
-      :bad_input(message) => (2, message)
-      :lost_output(message) => (3, message)
-    }
-
-    // If this is lost too, the exit code still tells of the failure.
-    _ = Stderr.write(reports.printable(["shipmap: {message}"]))
-    return u8(exit_code)
+  options = cli.read<Options>("shipmap", reject_repeats: true) catch e {
+    return report_failure(:bad_input("{e} (see --help)"))
   }
 
+  run(options) catch failure { return report_failure(failure) }
   0
+}
+
+// Prints the failure's message, and returns its exit code.
+fn report_failure(failure: Failure) -> u8 {
+  (exit_code, message) = match failure {
+    :refused(message) => (1, message)
+    :bad_input(message) => (2, message)
+    :lost_output(message) => (3, message)
+  }
+
+  // If this is lost too, the exit code still tells of the failure.
+  _ = Stderr.write(reports.printable(["shipmap: {message}"]))
+  u8(exit_code)
 }
 
 fn run(options: Options) {

@@ -4,13 +4,13 @@ import ./field_paths { path_text }
 import ./forward { Misfit, Step }
 import ./writing { one_line, scalar_text }
 
-// A character that's unsafe on a terminal gets JSON's own escape, so that a value can be copied
-// from a report or a refusal into a file.
+// A character that's invisible, or unsafe on a terminal, gets JSON's own escape, so that a value
+// can be copied from a report or a refusal into a file.
 pub fn printable(lines: [Text]) -> Text {
   var out = ""
   for line in lines {
     for c in line.chars {
-      if c.is_unsafe_to_print() {
+      if c.is_unsafe_to_print() or is_invisible(c) {
         for unit in "{c}".to_utf16() { out.add("\\u{unit.hex(4)}") }
       } else {
         out.push_char(c)
@@ -21,6 +21,12 @@ pub fn printable(lines: [Text]) -> Text {
   }
 
   out
+}
+
+// These look like a plain space, or like nothing.
+fn is_invisible(c: Char) -> Bool {
+  c is '\u{a0}' | '\u{ad}' | '\u{1680}' | '\u{180e}' | '\u{202f}' | '\u{3000}' | '\u{feff}'
+    or c is '\u{2000}'..='\u{200d}' | '\u{205f}'..='\u{206f}'
 }
 
 pub fn step_lines(step: Step) -> List<Text> {
