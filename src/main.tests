@@ -754,3 +754,25 @@ test "a name with invisible characters can be copied from a report into a file o
       == customer.replace("old", "new")
   })
 }
+
+test "a # straight after an unquoted name has exit code 2, and any other begins a comment"
+    with scenarios {
+  with_tool(() => {
+    unquoted = "rename order_no -> reference # Ours.\nrename po -> PO#\n"
+    advice = "quote the name or put a space before the comment"
+    expect run_forward_on(unquoted, `{"order_no": "A-1", "po": 77}`)
+      == failed(2, "m.map:2:16: this # touches a field's name, so {advice}")
+
+    quoted =
+      "rename po -> \"PO#\"# Quoted.\nmatch boxes by id -> \"box#\" by barcode \{# None yet.\n"
+        + "  rename kg -> weight\t# In kilos.\n}# The end.\n"
+    expect run_forward_on(quoted, `{"boxes": [], "own": 1}`) == CommandResult {
+      stdout: "\{\n  \"box#\": []\n}\n",
+      stderr: `
+        po is absent, so there's no "PO#", by rename (line 1)
+        boxes -> "box#", by match (line 2)
+
+        `,
+    }
+  })
+}
