@@ -208,3 +208,29 @@ test "a mapping gives the same pieces or the same error, however its lines end" 
   expect problem(mixed) == problem(plain)
   if problem(plain) == "none" { expect parse(mixed).pieces == parse(plain).pieces }
 }
+
+// This has a space between all its tokens, and just the unquoted field names begin with F.
+const every_token = `
+  rename Fa . "b" . F_ -> F1  rename "c#" -> "F#"
+  translate Fd -> F2 { 1 -> true , "e" -> null else keep }
+  nest Ff . Fg -> F3 { split Fh on last "#" -> F4 , "5" , F6 }
+  nest -> F7 { match Fi by Fj . Fk -> F8 by F9 { } }
+  `
+
+test "after any token, a # is a mistake if that's an unquoted name, and otherwise a comment" {
+  tokens = every_token.words().list()
+  count = each(1..=tokens.size)
+  before = "\n" + tokens[..count].join(" ")
+  after = each("", "1", " rename x -> y") + each(Ending.all).characters + tokens[count..].join(" ")
+  spaced = parse("{before}{each(" ", "\t")}#{after}")
+  if tokens[count - 1].starts_with("F") {
+    expect problem("{before}#{after}").starts_with("2:{before.size}: this # touches a field's name")
+  } else {
+    expect parse("{before}#{after}").pieces == spaced.pieces
+  }
+}
+
+test "a # can't touch a name that looks like a keyword or a code, even at the end of the file" {
+  expect problem("rename a -> " + each("last", "keep", "true", "1234") + "#")
+    .starts_with("1:17: this #")
+}
