@@ -49,6 +49,8 @@ None.
   translations. So under `{ "UK" -> "GB", else keep }`, their own "GB" doesn't become "UK".
 - `else keep` comes last in its table, and may be all of it. Commas are as for a pair, so one may
   follow it, and none may begin a table. Any other unquoted `else` in a table is malformed.
+- A `#` can't touch any unquoted name in a mapping, even a key's or one partway along a path. After a
+  keyword, a code or a closing quote, it begins a comment.
 - A key is text or a number, and is compared exactly: 1, 1.0 and "1" are three keys.
 - A parcel that's named on the right of a line of `--moves` is the original that's named on the left.
   Any other is found by its key, inside its parent's original, and is new if there's no such original

@@ -75,6 +75,8 @@ The second command prints this. Each box still has its own shelf, which the carr
 - A name with anything but ASCII letters, digits and `_` goes in double quotes.
 - `#` begins a comment, which ends with its line. A line of a mapping ends at an LF, a CRLF or a lone
   CR, and one file may mix them.
+- A `#` straight after an unquoted field name, as in `rename po -> PO#`, exits with 2. Write `"PO#"`, or
+  put a space before the comment.
 - A field that no piece mentions is *hidden*. No two pieces may use the same field, on either side.
 - A field that's absent on one side is absent on the other, so an edit can add or remove one. A field
   that no piece makes is refused.

@@ -167,7 +167,16 @@ fn Parser.target(edit self) -> Text {
   name
 }
 
-fn Parser.name(edit self) -> Text { read_name(edit @input) }
+fn Parser.name(edit self) -> Text {
+  is_quoted = @input.skip_to_token() == '"'
+  name = read_name(edit @input)
+  if not is_quoted and @input.peek_byte() == '#' {
+    advice = "quote the name or put a space before the comment"
+    fail @input.error("this # touches a field's name, so {advice}")
+  }
+
+  name
+}
 
 pub fn read_name(edit input: Scanner) -> Text {
   if input.skip_to_token() == '"' { return reading.read_text(edit input) }
