@@ -139,6 +139,20 @@ test "forward prints no record that's too deep to be sent back" with scenarios {
   })
 }
 
+test "forward succeeds on the deepest correction that backward prints" with scenarios {
+  with_tool(() => {
+    deepest = "[".repeat(997) + each("1", "[]", `{}`) + "]".repeat(997)
+    write_file("m.map", `nest -> w { nest -> x { rename id -> y } }`)
+    write_file("edited.json", `{"w": {"x": {"y": [` + deepest + "]}}}")
+    expect run_command("backward m.map in.json edited.json")
+      is CommandResult { exit_code: 2, stdout: "", .. }
+
+    write_file("edited.json", `{"w": {"x": {"y": ` + deepest + "}}}")
+    write_file("out.json", run_command("backward m.map in.json edited.json").stdout)
+    expect run_command("forward m.map out.json").exit_code == 0
+  })
+}
+
 test "a value in a refusal is JSON too" with scenarios {
   with_tool(() => {
     write_file("m.map", `translate id -> ref { "A1" -> "EXP\u200f" }`)
