@@ -161,7 +161,8 @@ Proved of a whole correction:
 - Sending back the data that forward made gives the original, byte for byte. Only `--moves` can get it
   refused (src/shipments.stet).
 - An accepted correction, mapped forward again, gives exactly the edited record (src/backward.stet).
-- The mapping finds something both in its original and in its result (src/shipments.stet).
+- A correction is accepted only if the mapping finds something both in the original and in the result.
+  That forward finds the result within its limit on nesting is only tested (src/shipments.stet).
 - Hidden fields stay as they were, unless their parcel is removed. Each parcel, at any depth, has those
   of its original, and a new parcel has none (src/hidden.stet).
 - Data on the way to a mapped field, such as `a` under `rename a.b -> x`, is never overwritten, except
@@ -193,14 +194,18 @@ Only tested:
 
 - Reading and writing JSON. That includes that the reader misses none of the original's fields, that
   hidden ones keep their spacing and escapes, and that what forward prints can be read back.
-- Parsing mappings and moves, whatever their line endings.
+- Parsing mappings and moves, whatever their line endings, and what a `#` means after each token.
 - That every line of a file of moves is checked and applied, and so that each original is either
   removed or in the result exactly once. Random moves are compared with a model of which parcel is
   which (src/sample_moves.tests).
-- That each file is used in its right role, and the exit codes.
+- That each file is used in its right role, that `--moves` can't be repeated, and the exit codes.
 - That fair edits are accepted, and that an original which doesn't fit its mapping is rejected.
-- That the report is complete and true. Under random mappings and moves, with matches inside matches,
-  a test follows the report's text as a customer would. It has to end up with the printed record, and
-  each change has to name the right pieces and just the codes that were chosen (src/reports.tests).
+- That forward's report names a field or a split's part as made just if the carrier gets it, under
+  random mappings (src/forward.tests).
+- That backward's report is complete and true. Under random mappings and moves, with matches inside
+  matches, a test follows the report's text as a customer would. It has to end up with the printed
+  record, and each change has to name the right pieces and just the codes that were chosen
+  (src/reports.tests).
+- Which characters reports and errors escape. Every character is tried.
 
 The tests also have models of one mapping and of any small table, and a record of 100,000 parcels.
