@@ -790,3 +790,143 @@ test "a # straight after an unquoted name has exit code 2, and any other begins 
     }
   })
 }
+
+fn run_backward_on(mapping: Str, customer: Str, edited: Str, flags: Str = "") -> CommandResult {
+  write_file("m.map", mapping)
+  write_file("o.json", customer)
+  write_file("e.json", edited)
+  run_command("backward m.map o.json e.json {flags}")
+}
+
+test "an unedited record comes back byte for byte, however either file is written" with scenarios {
+  with_tool(() => {
+    mapping = `
+      split who on " " -> first, family
+      translate speed -> product { "ground" -> "STD", "economy" -> "STD" }
+      `
+    customer = "\u{feff} \{\"own\" :1.0E+2,\r\n\t"
+      + `"who":"Ren\u00e9e Lee", "speed" : "economy"}`
+      + "\r\n\r\n"
+    edited = `{"product": "STD", "family": "Lee", "first": "Renée"}`
+    expect run_backward_on(mapping, customer, edited)
+      == CommandResult { stdout: customer, stderr: "No changes.\n" }
+  })
+}
+
+test "parts that would split differently are refused" with scenarios {
+  with_tool(() => {
+    mapping = `split town on last ", " -> city, postcode`
+    edited = `{"city": "Leeds", "postcode": "LS1, 4AP"}`
+    reason = `"Leeds, LS1, 4AP" would split differently, as "Leeds, LS1" + "4AP"`
+    expect run_backward_on(mapping, `{"town": "Leeds"}`, edited)
+      == failed(1, "city + postcode is refused by split (line 1): {reason}")
+  })
+}
+
+test "a field that would overwrite the customer's data is refused" with scenarios {
+  with_tool(() => {
+    mapping = "rename ref -> reference\nrename ship_to.zip -> postcode\n"
+    customer = `{"ref": "A", "ship_to": "Ann Lee, Leeds"}`
+    reason = "the customer's ship_to isn't a record, so it can't hold this"
+    expect run_backward_on(mapping, customer, `{"reference": "A", "postcode": "LS1 4AP"}`)
+      == failed(1, "postcode is refused by rename (line 2): {reason}")
+  })
+}
+
+const weights_map = `match boxes by id -> parcels by barcode { rename kg -> weight }`
+
+const two_boxes =
+  `{"boxes": [{"id": "B1", "kg": 5, "shelf": "A7"}, {"id": "B2", "kg": 7, "shelf": "C2"}]}`
+
+test "with --allow-replace, a changed key is a removal and an addition" with scenarios {
+  with_tool(() => {
+    edited = `{"parcels": [{"barcode": "B3", "weight": 5}, {"barcode": "B2", "weight": 7}]}`
+    CommandResult { exit_code, stdout, stderr, .. } =
+      run_backward_on(weights_map, two_boxes, edited)
+    expect exit_code == 1 and stdout == ""
+    expect stderr.contains(
+      "parcels is refused by match (line 1): one parcel is removed and another"
+    )
+
+    expect run_backward_on(weights_map, two_boxes, edited, "--allow-replace") == CommandResult {
+      stdout: `{"boxes": [{"id": "B3", "kg": 5}, {"id": "B2", "kg": 7, "shelf": "C2"}]}`,
+      stderr: `
+        3 changes for the customer:
+          remove from boxes the parcel {"id": "B1", "kg": 5, "shelf": "A7"}
+            for parcels, by match (line 1)
+          add to boxes the parcel {"id": "B3", "kg": 5}
+            for parcels, by match (line 1)
+          reorder boxes by id as "B3", "B2"
+            for parcels, by match (line 1)
+
+        `,
+    }
+  })
+}
+
+test "a box can be rekeyed and edited as it moves to a new pallet, which has a new box too"
+    with scenarios {
+  with_tool(() => {
+    mapping = `
+      match pallets by id -> units by sscc {
+        match boxes by tag.id -> parcels by barcode {
+          translate kind -> type { "box" -> "BX", "carton" -> "BX", "tube" -> "TU" }
+        }
+      }
+      `
+    customer = `{"pallets": [{"id": "P1", "dock": 4, `
+      + `"boxes": [{"tag": {"id": "B1", "ink": "red"}, "kind": "tube"}]}]}`
+    edited = `{"units": [{"sscc": "P1", "parcels": []}, {"sscc": "P2", `
+      + `"parcels": [{"barcode": "B7", "type": "BX"}, {"barcode": "B2", "type": "BX"}]}]}`
+    moves = `units[sscc="P1"].parcels[barcode="B1"] -> units[sscc="P2"].parcels[barcode="B7"]`
+    expect run_with_moves(mapping, customer, edited, moves) == CommandResult {
+      stdout: `{"pallets": [{"id": "P1", "dock": 4, "boxes": []}, {"id": "P2", "boxes": [`
+        + `{"tag": {"id": "B7", "ink": "red"}, "kind": "box"}, `
+        + `{"tag": {"id": "B2"}, "kind": "box"}]}]}`,
+      stderr: `
+        4 changes for the customer:
+          add to pallets the parcel {"id": "P2", "boxes": [{"tag": {"id": "B2"}, "kind": "box"}]}
+            for units, by match (line 1)
+            chose "box" for pallets[id="P2"].boxes[tag.id="B2"].kind, which could also be "carton"
+          move pallets[id="P1"].boxes[tag.id="B1"] to pallets[id="P2"].boxes[tag.id="B7"]
+            for units[sscc="P2"].parcels, by match (line 1) > match (line 2)
+          change pallets[id="P2"].boxes[tag.id="B7"].kind from "tube" to "box"
+            for units[sscc="P2"].parcels[barcode="B7"].type, by match (line 1) > match (line 2) > translate (line 3)
+            chose "box" for pallets[id="P2"].boxes[tag.id="B7"].kind, which could also be "carton"
+          reorder pallets[id="P2"].boxes by tag.id as "B7", "B2"
+            for units[sscc="P2"].parcels, by match (line 1) > match (line 2)
+
+        `,
+    }
+  })
+}
+
+test "a bad line of moves is refused before an earlier one that would rekey an unedited record"
+    with scenarios {
+  with_tool(() => {
+    unedited = `{"parcels": [{"barcode": "B1", "weight": 5}, {"barcode": "B2", "weight": 7}]}`
+    moves = `
+      parcels[barcode="B1"] -> parcels[barcode="B2"]
+      parcels[barcode="B9"] -> parcels[barcode="B1"]
+      `
+    reason = "the name on the left finds no parcel in the record that forward makes"
+    expect run_with_moves(weights_map, two_boxes, unedited, moves)
+      == failed(1, "moves.txt:2: {reason}")
+  })
+}
+
+test "backward can correct an original that's too deep to go forward" with scenarios {
+  with_tool(() => {
+    mapping = "rename ref -> reference\nnest -> x \{ rename a -> y }\n"
+    deep = "[".repeat(999) + "1" + "]".repeat(999)
+    customer = `{"ref": "A", "a": ` + deep + `, "own": 1}`
+    expect run_forward_on(mapping, customer)
+      == failed(2, "o.json: the carrier's record would be nested more than 1000 levels deep")
+    expect run_backward_on(mapping, customer, `{"reference": "A", "x": {"y": 2}}`)
+      == CommandResult {
+        stdout: `{"ref": "A", "a": 2, "own": 1}`,
+        stderr: "1 change for the customer:\n  change a from {deep} to 2\n"
+          + "    for x.y, by nest (line 2) > rename (line 2)\n",
+      }
+  })
+}
