@@ -249,7 +249,7 @@ fn convert_back(
   }
 
   now: Value? = match conversion {
-    :rename(target) => edited.get(target)
+    :rename(target) | :key(target) => edited.get(target)
     :translate(target, codes) => translate_back(codes, was, edited.get(target), place)
     :split(split) => join_parts(split, edited, place)
     :parcels(matching) => {
@@ -263,7 +263,12 @@ fn convert_back(
 
   if now is none and conversion.counts_as_absent(was) { return was }
   action = difference(was, now) else return was  // That keeps the customer's own spelling.
-  changes.push(Change { place, action, choices: choices_for(conversion, edited, place) })
+
+  // A new key is no change of its own, since its parcel's addition, rekey or move tells of it.
+  if conversion is not :key(_) {
+    changes.push(Change { place, action, choices: choices_for(conversion, edited, place) })
+  }
+
   now
 }
 

@@ -161,15 +161,8 @@ fn merge_parcel(
     arriving: Names = if place.is_in_new_parcel() { inside.right.nowhere() } else { inside.right }
     shown = without_named(matching.pieces, parcel, arriving)
     changes.push(Change { place, action: :add_parcel(shown), choices })
-  } else if moves.origin(key) is some(origin) {
-    if moves.changes_list(key) {
-      changes.push(Change { place, action: :move(origin.place, at_parcel) })
-    }
-
-    // The rekey or the move already tells of the new key.
-    if origin.key != key and parcel_changes.remove(0).action is not :replace(_, _) {
-      panic("a parcel's key is merged first")
-    }
+  } else if moves.origin(key) is some(origin) and moves.changes_list(key) {
+    changes.push(Change { place, action: :move(origin.place, at_parcel) })
   }
 
   changes.append(parcel_changes)

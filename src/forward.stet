@@ -94,7 +94,7 @@ fn map_piece(piece: Piece, customer: Record, place: Place, edit steps: List<Step
       found = field_paths.find(customer, source)
       if not conversion.counts_as_absent(found) and found is some(value) {
         match conversion {
-          :rename(target) => made[target] = value
+          :rename(target) | :key(target) => made[target] = value
           :translate(target, codes) => made[target] = :scalar(translate(codes, value, place), none)
           :split(split) => made = split_parts(split, value, place)
           :parcels(list) => made[list.target] = map_parcels(list, value, place, edit steps)

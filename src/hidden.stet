@@ -50,7 +50,7 @@ pub spec fn field_keeps_hidden(
   now: Value?,
 ) -> Bool {
   match conversion {
-    :rename(_) => identical(was, now) or not hold_same_data(was, now)
+    :rename(_) | :key(_) => identical(was, now) or not hold_same_data(was, now)
     :translate(_, codes) => identical(was, now) or not share_translation(codes, was, now)
     :split(_) => identical(was, now) or not (hold_same_data(was, now) or are_blank(was, now))
     :parcels(matching) => (identical(was, now) or not are_blank(was, now))

@@ -11,6 +11,7 @@ pub type Rule = nest(target: Text, List<Piece>) | link(source: FieldPath, Conver
 
 pub type Conversion =
   | rename(target: Text)
+  | key(target: Text)  // The rename of a parcel's key, which every match begins with.
   | translate(target: Text, Codes)
   | split(Split)
   | parcels(Matching)
@@ -18,7 +19,7 @@ pub type Conversion =
 // Matches up two lists by key. The pieces map one parcel, and the first of them renames its key.
 pub data Matching { customer_key: FieldPath, target: Text, carrier_key: Text, pieces: List<Piece> }
   where pieces.size > 0
-    and pieces[0].rule is :link(source, :rename(name))
+    and pieces[0].rule is :link(source, :key(name))
     and source == customer_key
     and name == carrier_key
 
@@ -36,7 +37,7 @@ pub fn Mapping.new(take pieces: List<Piece>) -> Mapping fails Clash {
 pub fn Piece.targets(self) -> List<Text> {
   match @rule {
     :nest(target, _) => [target]
-    :link(_, :rename(target) | :translate(target, _)) => [target]
+    :link(_, :rename(target) | :key(target) | :translate(target, _)) => [target]
     :link(_, :split(split)) => split.targets
     :link(_, :parcels(matching)) => [matching.target]
   }
@@ -45,7 +46,7 @@ pub fn Piece.targets(self) -> List<Text> {
 pub fn Piece.makes(self, name: Str) -> Bool {
   match @rule {
     :nest(target, _) => name == target
-    :link(_, :rename(target) | :translate(target, _)) => name == target
+    :link(_, :rename(target) | :key(target) | :translate(target, _)) => name == target
     :link(_, :split(split)) => split.targets.has(name)
     :link(_, :parcels(matching)) => name == matching.target
   }
@@ -54,7 +55,7 @@ pub fn Piece.makes(self, name: Str) -> Bool {
 pub fn Piece.keyword(self) -> Str {
   match @rule {
     :nest(_, _) => "nest"
-    :link(_, :rename(_)) => "rename"
+    :link(_, :rename(_) | :key(_)) => "rename"
     :link(_, :translate(_, _)) => "translate"
     :link(_, :split(_)) => "split"
     :link(_, :parcels(_)) => "match"
@@ -64,7 +65,7 @@ pub fn Piece.keyword(self) -> Str {
 // A piece that takes a value apart treats the customer's null as a missing field.
 pub fn Conversion.counts_as_absent(self, value: read Value?) -> Bool {
   match self {
-    :rename(_) | :translate(_, _) => value is none
+    :rename(_) | :key(_) | :translate(_, _) => value is none
     :split(_) | :parcels(_) => value is none | some(:scalar(:null, _))
   }
 }
@@ -108,7 +109,7 @@ pub spec fn is_reversible_inside(piece: Piece) -> Bool {
   match piece.rule {
     :nest(_, pieces) => is_reversible(pieces)
     :link(_, :parcels(matching)) => is_reversible(matching.pieces)
-    :link(_, :rename(_) | :translate(_, _) | :split(_)) => true
+    :link(_, :rename(_) | :key(_) | :translate(_, _) | :split(_)) => true
   }
 }
 
@@ -130,7 +131,7 @@ fn check_inside(piece: Piece) fails Clash {
   match piece.rule {
     :nest(_, pieces) => check_block(pieces)
     :link(_, :parcels(matching)) => check_block(matching.pieces)
-    :link(_, :rename(_) | :translate(_, _)) => {}
+    :link(_, :rename(_) | :key(_) | :translate(_, _)) => {}
     :link(_, :split(split)) => for index, target in split.targets {
       if split.targets[..index].has(target) { fail made_twice(target, piece, piece) }
     }

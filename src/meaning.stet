@@ -27,7 +27,7 @@ pub spec fn shows(piece: Piece, customer: Record, carrier: Fields) -> Bool {
 
 pub spec fn converts_to(conversion: Conversion, value: Value?, carrier: Fields) -> Bool {
   match conversion {
-    :rename(target) => match (value, carrier.get(target)) {
+    :rename(target) | :key(target) => match (value, carrier.get(target)) {
       (none, none) => true
       (some(a), some(b)) => alike(a, b)
       else => false

@@ -45,7 +45,7 @@ pub fn Names.through(self, piece: Piece) -> Names {
   match piece.rule {
     :nest(target, _) => @after(:nest(target))
     :link(_, :parcels(matching)) => @after(:list(matching.target, matching.carrier_key))
-    :link(_, :rename(_) | :translate(_, _) | :split(_)) => @nowhere()
+    :link(_, :rename(_) | :key(_) | :translate(_, _) | :split(_)) => @nowhere()
   }
 }
 

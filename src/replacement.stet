@@ -40,7 +40,7 @@ pub spec fn piece_has_no(
         items_of(value_at(now, source)),
       )
     }
-    :link(_, :rename(_) | :translate(_, _) | :split(_)) => true
+    :link(_, :rename(_) | :key(_) | :translate(_, _) | :split(_)) => true
   }
 }
 

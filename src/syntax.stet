@@ -135,7 +135,7 @@ fn Parser.matching(edit self, base: [Text]) -> Rule {
   @expect_keyword("by")
   carrier_key = @name()
   @input.expect_token("\{")
-  key_piece = Piece { line, rule: :link(customer_key, :rename(carrier_key)) }
+  key_piece = Piece { line, rule: :link(customer_key, :key(carrier_key)) }
   pieces = [key_piece] + @rest_of_block([])
   @parcel_depth = outer_depth
   :link(source, :parcels(Matching { customer_key, target, carrier_key, pieces }))
