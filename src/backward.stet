@@ -27,8 +27,9 @@ pub data Refusal { place: Place, reason: Text }
 pub data Change {
   place: Place,
   action: Action,
-  choices: List<Choice> = [],
-  waits_for_moves: Bool = false,  // It may not be true of the record until parcels have left.
+  choices: List<Choice>,
+  waits_for_moves: Bool,   // It may not be true of the record until parcels have left.
+  fills_new_parcel: Bool,  // It's folded into that parcel's addition.
 }
 
 // Any of these codes would do at this place, and the first was chosen.
@@ -45,6 +46,25 @@ pub type Action =
   | reorder(key_path: FieldPath, keys: List<Scalar>)
 
 pub data Merged { customer: Record, changes: List<Change> }
+
+// Where the merge has got to. Only the nearest parcel counts as the one that it's in, so inside a
+// box that has moved to a new pallet, `is_in_new_parcel` is false.
+data Spot { place: Place, is_in_new_parcel: Bool }
+
+fn Spot.through(self, piece: Piece) -> Spot {
+  Spot { place: @place.through(piece), is_in_new_parcel: @is_in_new_parcel }
+}
+
+fn Spot.change(
+  self,
+  take action: Action,
+  take choices: List<Choice> = [],
+  waits_for_moves: Bool = false,
+) -> Change {
+  // Any other change inside a new parcel is on account of a box that moves into it.
+  fills_new_parcel = @is_in_new_parcel and action is :add(_) | :add_parcel(_)
+  Change { place: @place, action, choices, waits_for_moves, fills_new_parcel }
+}
 
 pub spec fn has_removal(changes: [Change]) -> Bool {
   any change in changes { change.action is :remove_parcel(_) }
@@ -71,7 +91,8 @@ pub fn run(mapping: Mapping, take customer: Record, edited: Fields, moves: Moves
   }
 
   var changes = List<Change>()
-  merge_block(mapping.pieces, edit customer, edited, moves, Place.top(), edit changes)
+  top = Spot { place: Place.top(), is_in_new_parcel: false }
+  merge_block(mapping.pieces, edit customer, edited, moves, top, edit changes)
   if changes.any(change => change.action is :move(_, _)) { order_around_moves(edit changes) }
   Merged { customer, changes }
 }
@@ -101,7 +122,7 @@ fn merge_block(
   edit customer: Record,
   edited: Fields,
   moves: Moves,
-  place: Place,
+  spot: Spot,
   edit changes: List<Change>,
 ) {
   proved require is_reversible(pieces)
@@ -113,7 +134,7 @@ fn merge_block(
 
   for name, _ in edited {
     if not pieces.any(piece => piece.makes(name)) {
-      fail Refusal { place: place.at_carrier_field(name), reason: "no piece makes this field" }
+      fail Refusal { place: spot.place.at_carrier_field(name), reason: "no piece makes this field" }
     }
   }
 
@@ -128,7 +149,7 @@ fn merge_block(
     invariant notes_block(old changes, changes, pieces[..index], moves, old customer, customer)
 
     spec before = customer
-    merge_piece(piece, edit customer, edited, moves, place, edit changes)
+    merge_piece(piece, edit customer, edited, moves, spot, edit changes)
 
     // The pieces share none of the customer's data, so this one hasn't undone the earlier ones.
     prove every i in 0..index { shows(pieces[i], customer, edited) } by {
@@ -160,7 +181,7 @@ fn merge_piece(
   edit customer: Record,
   edited: Fields,
   outer_moves: Moves,
-  outer: Place,
+  outer: Spot,
   edit changes: List<Change>,
 ) {
   proved require is_reversible_inside(piece)
@@ -175,21 +196,21 @@ fn merge_piece(
     notes_block(old changes, changes, [piece], outer_moves, old customer, customer)
   }
 
-  place = outer.through(piece)
+  spot = outer.through(piece)
   moves = outer_moves.through(piece)
   match piece.rule {
     :nest(target, pieces) => {
-      inner = nested_fields(edited, target, place)
-      merge_block(pieces, edit customer, inner, moves, place, edit changes)
+      inner = nested_fields(edited, target, spot.place)
+      merge_block(pieces, edit customer, inner, moves, spot, edit changes)
     }
     :link(source, conversion) => {
       was = field_paths.find(customer, source)
-      now = convert_back(conversion, was, edited, moves, place, edit changes)
+      now = convert_back(conversion, was, edited, moves, spot, edit changes)
       some(value) = now else return field_paths.remove(edit customer, source)
       field_paths.put(edit customer, source, value) catch blocked {
-        parent = outer.customer_field(source[..blocked.depth])
+        parent = outer.place.customer_field(source[..blocked.depth])
         fail Refusal {
-          place,
+          place: spot.place,
           reason: "the customer's {parent} isn't a record, so it can't hold this",
         }
       }
@@ -213,7 +234,7 @@ fn convert_back(
   was: Value?,
   edited: Fields,
   moves: Moves,
-  place: Place,
+  spot: Spot,
   edit changes: List<Change>,
 ) -> Value? {
   proved require if conversion is :parcels(matching) { is_reversible(matching.pieces) }
@@ -229,7 +250,12 @@ fn convert_back(
 
   // A choice is noted just if the customer gets a new code, and another would have done as well.
   claim if succeeds and conversion is not :parcels(_) {
-    notes_choice(changes[(old changes).size..], place, candidates(conversion, was, result), result)
+    notes_choice(
+      changes[(old changes).size..],
+      spot.place,
+      candidates(conversion, was, result),
+      result,
+    )
   }
 
   // A code is refused only if no code of the customer's would give it, so an unedited one never is.
@@ -250,10 +276,10 @@ fn convert_back(
 
   now: Value? = match conversion {
     :rename(target) | :key(target) => edited.get(target)
-    :translate(target, codes) => translate_back(codes, was, edited.get(target), place)
-    :split(split) => join_parts(split, edited, place)
+    :translate(target, codes) => translate_back(codes, was, edited.get(target), spot.place)
+    :split(split) => join_parts(split, edited, spot.place)
     :parcels(matching) => {
-      return merge_list(matching, was, edited.get(matching.target), moves, place, edit changes)
+      return merge_list(matching, was, edited.get(matching.target), moves, spot, edit changes)
     }
   }
 
@@ -266,7 +292,7 @@ fn convert_back(
 
   // A new key is no change of its own, since its parcel's addition, rekey or move tells of it.
   if conversion is not :key(_) {
-    changes.push(Change { place, action, choices: choices_for(conversion, edited, place) })
+    changes.push(spot.change(action, choices_for(conversion, edited, spot.place)))
   }
 
   now

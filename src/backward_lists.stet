@@ -7,7 +7,7 @@ fn merge_list(
   was: Value?,
   edited: Value?,
   moves: Moves,
-  place: Place,
+  spot: Spot,
   edit changes: List<Change>,
 ) -> Value? {
   proved require is_reversible(matching.pieces)
@@ -22,17 +22,17 @@ fn merge_list(
 
   empty = Value.list([], none)
   originals = parcels.by_key(original else empty, matching.customer_key) catch e {
-    fail Misfit { place, reason: e.reason }
+    fail Misfit { place: spot.place, reason: e.reason }
   }
 
   wanted = parcels.by_key(edited else empty, [matching.carrier_key]) catch e {
-    fail Refusal { place, reason: e.reason }
+    fail Refusal { place: spot.place, reason: e.reason }
   }
 
-  if original is none { changes.push(Change { place, action: :add(empty) }) }
-  note_removals(matching, originals, wanted, moves, place, edit changes)
-  note_rekeys(wanted, moves, place, edit changes)
-  items = merge_parcels(matching, originals, wanted, moves, place, edit changes)
+  if original is none { changes.push(spot.change(:add(empty))) }
+  note_removals(matching, originals, wanted, moves, spot, edit changes)
+  note_rekeys(wanted, moves, spot, edit changes)
+  items = merge_parcels(matching, originals, wanted, moves, spot, edit changes)
 
   // Each merged parcel has its edited key, so it was merged into the original that goes with that
   // key.
@@ -53,13 +53,13 @@ fn merge_list(
   proof compare_lists(:loss, matching, moves, items_of(was), originals, items, wanted)
   proof compare_lists(:gain, matching, moves, items_of(was), originals, items, wanted)
 
-  if is_reordered(originals, wanted, moves, place) {
+  if is_reordered(originals, wanted, moves, spot) {
     action = Action.reorder(matching.customer_key, wanted.keys())
-    changes.push(Change { place, action, waits_for_moves: true })
+    changes.push(spot.change(action, waits_for_moves: true))
   }
 
   if edited is none {
-    changes.push(Change { place, action: :remove(empty), waits_for_moves: true })
+    changes.push(spot.change(:remove(empty), waits_for_moves: true))
     return none
   }
 
@@ -89,7 +89,7 @@ fn merge_parcels(
   originals: Parcels,
   wanted: Parcels,
   moves: Moves,
-  place: Place,
+  spot: Spot,
   edit changes: List<Change>,
 ) -> List<Value> {
   proved require is_reversible(matching.pieces)
@@ -114,7 +114,7 @@ fn merge_parcels(
     invariant notes_items(old changes, changes, matching, moves, originals, wanted, items)
 
     (key, edited) = (wanted.key_at(index), wanted.value_at(index))
-    items.push(:record(merge_parcel(matching, originals, key, edited, moves, place, edit changes)))
+    items.push(:record(merge_parcel(matching, originals, key, edited, moves, spot, edit changes)))
   }
 
   items
@@ -126,7 +126,7 @@ fn merge_parcel(
   key: Scalar,
   edited: Record,
   moves: Moves,
-  place: Place,
+  spot: Spot,
   edit changes: List<Change>,
 ) -> Record {
   proved require is_reversible(matching.pieces)
@@ -145,33 +145,32 @@ fn merge_parcel(
 
   original = moves.original(originals, key)
   inside = moves.at_parcel(key)
-  at_parcel = place.at_parcel(matching, key, is_new: original is none)
+  at_parcel = Spot {
+    place: spot.place.at_parcel(matching, key),
+    is_in_new_parcel: original is none,
+  }
+
   var parcel = copy original else Record {}, parcel_changes = List<Change>()
   merge_block(matching.pieces, edit parcel, edited.fields, inside, at_parcel, edit parcel_changes)
   if original is none {
     // A new parcel is a single change, so that has all the choices that were made inside it.
     var choices = List<Choice>()
     for change in parcel_changes {
-      if fills_new_parcel(change) { choices += change.choices }
+      if change.fills_new_parcel { choices += change.choices }
     }
 
-    parcel_changes.retain(change => not fills_new_parcel(change))
+    parcel_changes.retain(change => not change.fills_new_parcel)
 
     // Only the outermost new parcel is shown, and trimming it at every level would be slow.
-    arriving: Names = if place.is_in_new_parcel() { inside.right.nowhere() } else { inside.right }
+    arriving: Names = if spot.is_in_new_parcel { inside.right.nowhere() } else { inside.right }
     shown = without_named(matching.pieces, parcel, arriving)
-    changes.push(Change { place, action: :add_parcel(shown), choices })
+    changes.push(spot.change(:add_parcel(shown), choices))
   } else if moves.origin(key) is some(origin) and moves.changes_list(key) {
-    changes.push(Change { place, action: :move(origin.place, at_parcel) })
+    changes.push(spot.change(:move(origin.place, at_parcel.place)))
   }
 
   changes.append(parcel_changes)
   parcel
-}
-
-// Any other change inside a new parcel is on account of a box that moves into it.
-fn fills_new_parcel(change: Change) -> Bool {
-  change.action is :add(_) | :add_parcel(_) and change.place.is_in_new_parcel()
 }
 
 // An added or removed parcel is shown without those that move in or out, at any depth.
@@ -204,7 +203,7 @@ fn note_removals(
   originals: Parcels,
   wanted: Parcels,
   moves: Moves,
-  place: Place,
+  spot: Spot,
   edit changes: List<Change>,
 ) {
   claim notes_parcels(
@@ -218,26 +217,26 @@ fn note_removals(
     if not moves.keeps(wanted, key) {
       leaving = moves.left.at_parcel(key)
       action = Action.remove_parcel(without_named(matching.pieces, parcel, leaving))
-      changes.push(Change { place, action, waits_for_moves: not leaving.is_empty() })
+      changes.push(spot.change(action, waits_for_moves: not leaving.is_empty()))
     }
   }
 }
 
 // These all come before the parcels' edits, so that a swap is finished before its keys are used.
-fn note_rekeys(wanted: Parcels, moves: Moves, place: Place, edit changes: List<Change>) {
+fn note_rekeys(wanted: Parcels, moves: Moves, spot: Spot, edit changes: List<Change>) {
   claim notes_parcels(old changes, changes, true, true)
 
   for key, _ in wanted {
     if moves.origin(key) is some(origin) and origin.key != key and not moves.changes_list(key) {
-      changes.push(Change { place, action: :rekey(origin.place, key) })
+      changes.push(spot.change(:rekey(origin.place, key)))
     }
   }
 }
 
 // Whether the customer has to reorder the list, after some parcels leave and others join the end.
-fn is_reordered(originals: Parcels, wanted: Parcels, moves: Moves, place: Place) -> Bool {
+fn is_reordered(originals: Parcels, wanted: Parcels, moves: Moves, spot: Spot) -> Bool {
   // A new pallet already has all its new boxes when the first one moves in.
-  if place.is_in_new_parcel() {
+  if spot.is_in_new_parcel {
     return not wanted.map((key, _) => moves.changes_list(key)).is_sorted()
   }
 

@@ -15,10 +15,8 @@ data Hop {
   customer: Text = "",
   carrier: List<Text>,
   pieces: Text = "",
-  enters: Entered = :field,
+  enters_parcel: Bool = false,
 }
-
-type Entered = field | parcel | new_parcel
 
 pub fn Place.top() -> Place { Place { last: none } }
 
@@ -33,12 +31,12 @@ pub fn Place.through(self, piece: Piece) -> Place {
 }
 
 // A parcel is named by its key, since its position may change.
-pub fn Place.at_parcel(self, matching: Matching, key: Scalar, is_new: Bool = false) -> Place {
+pub fn Place.at_parcel(self, matching: Matching, key: Scalar) -> Place {
   after(Hop {
     outer: self,
     customer: "[{path_text(matching.customer_key)}={scalar_text(key)}]",
     carrier: ["[{name_text(matching.carrier_key)}={scalar_text(key)}]"],
-    enters: if is_new { :new_parcel } else { :parcel },
+    enters_parcel: true,
   })
 }
 
@@ -48,16 +46,10 @@ pub fn Place.at_carrier_field(self, name: Str) -> Place {
 
 fn after(take hop: Hop) -> Place { Place { last: Frozen.of(hop) } }
 
-// This asks about the nearest parcel, so it's false in a box that has moved to a new pallet.
-pub fn Place.is_in_new_parcel(self) -> Bool {
-  hop = @last else return false
-  if hop.enters == :field { hop.outer.is_in_new_parcel() } else { hop.enters == :new_parcel }
-}
-
 // How many parcels this place is inside.
 pub fn Place.depth(self) -> Int {
   hop = @last else return 0
-  hop.outer.depth() + if hop.enters == :field { 0 } else { 1 }
+  hop.outer.depth() + if hop.enters_parcel { 1 } else { 0 }
 }
 
 pub fn Place.customer(self) -> Text {
