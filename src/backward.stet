@@ -30,7 +30,7 @@ pub data Change {
   choices: List<Choice>,
   waits_for_moves: Bool,   // It may not be true of the record until parcels have left.
   fills_new_parcel: Bool,  // It's folded into that parcel's addition.
-}
+} where not fills_new_parcel or action is :add(_) | :add_parcel(_)
 
 // Any of these codes would do at this place, and the first was chosen.
 pub data Choice { place: Place, codes: Synonyms } where codes.value.size > 1
@@ -53,6 +53,10 @@ data Spot { place: Place, is_in_new_parcel: Bool }
 
 fn Spot.through(self, piece: Piece) -> Spot {
   Spot { place: @place.through(piece), is_in_new_parcel: @is_in_new_parcel }
+}
+
+fn Spot.at_parcel(self, matching: Matching, key: Scalar, is_new: Bool) -> Spot {
+  Spot { place: @place.at_parcel(matching, key), is_in_new_parcel: is_new }
 }
 
 fn Spot.change(

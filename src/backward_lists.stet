@@ -145,32 +145,61 @@ fn merge_parcel(
 
   original = moves.original(originals, key)
   inside = moves.at_parcel(key)
-  at_parcel = Spot {
-    place: spot.place.at_parcel(matching, key),
-    is_in_new_parcel: original is none,
-  }
-
-  var parcel = copy original else Record {}, parcel_changes = List<Change>()
-  merge_block(matching.pieces, edit parcel, edited.fields, inside, at_parcel, edit parcel_changes)
+  at_parcel = spot.at_parcel(matching, key, is_new: original is none)
+  var parcel = copy original else Record {}, inner_changes = List<Change>()
+  merge_block(matching.pieces, edit parcel, edited.fields, inside, at_parcel, edit inner_changes)
   if original is none {
-    // A new parcel is a single change, so that has all the choices that were made inside it.
-    var choices = List<Choice>()
-    for change in parcel_changes {
-      if change.fills_new_parcel { choices += change.choices }
-    }
-
-    parcel_changes.retain(change => not change.fills_new_parcel)
-
-    // Only the outermost new parcel is shown, and trimming it at every level would be slow.
-    arriving: Names = if spot.is_in_new_parcel { inside.right.nowhere() } else { inside.right }
-    shown = without_named(matching.pieces, parcel, arriving)
-    changes.push(spot.change(:add_parcel(shown), choices))
-  } else if moves.origin(key) is some(origin) and moves.changes_list(key) {
-    changes.push(spot.change(:move(origin.place, at_parcel.place)))
+    note_addition(matching, parcel, inner_changes, inside.right, spot, edit changes)
+  } else {
+    note_move(key, at_parcel.place, moves, spot, edit changes)
+    changes.append(inner_changes)
   }
 
-  changes.append(parcel_changes)
   parcel
+}
+
+// The changes that fill a new parcel become a single one, which has all their choices. The rest are
+// about the boxes that move into it, which `arriving` names.
+fn note_addition(
+  matching: Matching,
+  parcel: Record,
+  take inner_changes: List<Change>,
+  arriving: Names,
+  spot: Spot,
+  edit changes: List<Change>,
+) {
+  claim has_addition(changes)
+  claim has_removal(changes) == (has_removal(old changes) or has_removal(old inner_changes))
+
+  var choices = List<Choice>()
+  for change in inner_changes {
+    if change.fills_new_parcel { choices += change.choices }
+  }
+
+  // Only the outermost new parcel is shown, and trimming it at every level would be slow.
+  shown: Record = if spot.is_in_new_parcel {
+    parcel
+  } else {
+    without_named(matching.pieces, parcel, arriving)
+  }
+
+  changes.push(spot.change(:add_parcel(shown), choices))
+  inner_changes.retain(change => not change.fills_new_parcel)
+  changes.append(inner_changes)
+}
+
+fn note_move(
+  key: Scalar,
+  destination: Place,
+  moves: Moves,
+  spot: Spot,
+  edit changes: List<Change>,
+) {
+  claim notes_parcels(old changes, changes, true, true)
+
+  if moves.origin(key) is some(origin) and moves.changes_list(key) {
+    changes.push(spot.change(:move(origin.place, destination)))
+  }
 }
 
 // An added or removed parcel is shown without those that move in or out, at any depth.
