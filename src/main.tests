@@ -2,15 +2,32 @@
 import json
 import server/scenarios { CommandResult, run_command, write_file }
 
+const id_map = "rename id -> ref"
 const original = `{"id":"A1",  "note":"caf\u00e9"}`
 
-fn with_tool(scene: fn()) {
-  scenarios.run(
-    main,
-    autostart: false,
-    files: [("m.map", "rename id -> ref"), ("in.json", original)],
-    scene,
-  )
+fn with_tool(scene: fn()) { scenarios.run(main, autostart: false, scene) }
+
+// The files that these two write are still there for the test's later commands.
+fn run_forward_on(mapping: Str, customer: Str) -> CommandResult {
+  write_file("m.map", mapping)
+  write_file("o.json", customer)
+  run_command("forward m.map o.json")
+}
+
+fn run_backward_on(
+  mapping: Str,
+  customer: Str,
+  edited: Str,
+  moves: Str? = none,
+  flags: Str = "",
+) -> CommandResult {
+  write_file("m.map", mapping)
+  write_file("o.json", customer)
+  write_file("e.json", edited)
+  command = "backward m.map o.json e.json {flags}"
+  some(lines) = moves else return run_command(command)
+  write_file("moves.txt", lines)
+  run_command("{command} --moves moves.txt")
 }
 
 fn failed(exit_code: u8, message: Str) -> CommandResult {
@@ -20,24 +37,26 @@ fn failed(exit_code: u8, message: Str) -> CommandResult {
 test "forward prints the carrier's record, and what each piece did" with scenarios {
   with_tool(() => {
     stdout = "\{\n  \"ref\": \"A1\"\n}\n"
-    expect run_command("forward m.map in.json")
+    expect run_forward_on(id_map, original)
       == CommandResult { stdout, stderr: "id -> ref, by rename (line 1)\n" }
-    expect run_command("forward -q m.map in.json") == CommandResult { stdout }
+    expect run_command("forward -q m.map o.json") == CommandResult { stdout }
   })
 }
 
 test "a file that can't be used is named, with exit code 2" with scenarios {
   with_tool(() => {
+    write_file("m.map", id_map)
+    write_file("o.json", original)
     expect run_command("forward m.map x") == failed(2, "x: no such file or folder")
     write_file("x", `{"id": }`)
     expect run_command("forward m.map x") == failed(2, "x:1:8: expected a JSON value")
-    expect run_command("backward m.map x in.json") == failed(2, "x:1:8: expected a JSON value")
-    expect run_command("backward m.map in.json x") == failed(2, "x:1:8: expected a JSON value")
-    expect run_command("backward m.map in.json") is CommandResult { exit_code: 2, stdout: "", .. }
+    expect run_command("backward m.map x o.json") == failed(2, "x:1:8: expected a JSON value")
+    expect run_command("backward m.map o.json x") == failed(2, "x:1:8: expected a JSON value")
+    expect run_command("backward m.map o.json") is CommandResult { exit_code: 2, stdout: "", .. }
     write_file("x", "rename")
-    expect run_command("forward x in.json") == failed(2, "x:1:7: expected a field's name")
+    expect run_command("forward x o.json") == failed(2, "x:1:7: expected a field's name")
     write_file("x", "rename a -> c\nrename b -> c")
-    expect run_command("forward x in.json")
+    expect run_command("forward x o.json")
       == failed(2, "x:2: the carrier's c is already made on line 1")
   })
 }
@@ -45,12 +64,11 @@ test "a file that can't be used is named, with exit code 2" with scenarios {
 test "backward prints the customer's record, and the pieces that handled each change"
     with scenarios {
   with_tool(() => {
-    write_file("edited.json", run_command("forward m.map in.json").stdout)
-    expect run_command("backward m.map in.json edited.json")
+    sent = run_forward_on(id_map, original).stdout
+    expect run_backward_on(id_map, original, sent)
       == CommandResult { stdout: original, stderr: "No changes.\n" }
 
-    write_file("edited.json", `{"ref": "B2"}`)
-    expect run_command("backward m.map in.json edited.json") == CommandResult {
+    expect run_backward_on(id_map, original, `{"ref": "B2"}`) == CommandResult {
       stdout: `{"id":"B2",  "note":"caf\u00e9"}`,
       stderr: `
         1 change for the customer:
@@ -64,11 +82,10 @@ test "backward prints the customer's record, and the pieces that handled each ch
 
 test "a chosen code is accepted, and --quiet leaves its line out" with scenarios {
   with_tool(() => {
-    write_file("m.map", `translate id -> ref { "B" -> 2, "A1" -> 1, "C" -> 2 }`)
-    write_file("edited.json", `{"ref": 2}`)
+    mapping = `translate id -> ref { "B" -> 2, "A1" -> 1, "C" -> 2 }`
     stdout = `{"id":"B",  "note":"caf\u00e9"}`
-    expect run_command("backward -q m.map in.json edited.json") == CommandResult { stdout }
-    expect run_command("backward m.map in.json edited.json") == CommandResult {
+    expect run_backward_on(mapping, original, `{"ref": 2}`, flags: "-q") == CommandResult { stdout }
+    expect run_backward_on(mapping, original, `{"ref": 2}`) == CommandResult {
       stdout,
       stderr: `
         1 change for the customer:
@@ -83,32 +100,30 @@ test "a chosen code is accepted, and --quiet leaves its line out" with scenarios
 
 test "a refusal prints no record, and has exit code 1" with scenarios {
   with_tool(() => {
-    write_file("edited.json", `{"ref": "B2", "note": ""}`)
-    expect run_command("backward m.map in.json edited.json")
+    expect run_backward_on(id_map, original, `{"ref": "B2", "note": ""}`)
       == failed(1, "note is refused: no piece makes this field")
   })
 }
 
 test "an original that doesn't fit the mapping is bad input, and not a refusal" with scenarios {
   with_tool(() => {
-    write_file("m.map", `translate id -> ref { 1 -> 2 }`)
-    misfit = failed(2, `in.json: id doesn't fit translate (line 1): "A1" isn't in the table`)
-    expect run_command("forward m.map in.json") == misfit
-    expect run_command("backward m.map in.json in.json") == misfit
+    mapping = `translate id -> ref { 1 -> 2 }`
+    misfit = failed(2, `o.json: id doesn't fit translate (line 1): "A1" isn't in the table`)
+    expect run_forward_on(mapping, original) == misfit
+    expect run_backward_on(mapping, original, original) == misfit
   })
 }
 
 test "what may be a changed key is refused without --allow-replace" with scenarios {
   with_tool(() => {
-    write_file("m.map", `match a by id -> x by code {}`)
-    write_file("in.json", `{"a": [{"id": 1, "hidden": true}]}`)
-    write_file("edited.json", `{"x": [{"code": 2}]}`)
+    mapping = `match a by id -> x by code {}`
+    (customer, edited) = (`{"a": [{"id": 1, "hidden": true}]}`, `{"x": [{"code": 2}]}`)
     message =
       "x is refused by match (line 1): one parcel is removed and another added, so a changed "
         + "key would lose hidden fields. If they're different parcels, pass --allow-replace. "
         + "If they're the same, say so with --moves"
-    expect run_command("backward m.map in.json edited.json") == failed(1, message)
-    expect run_command("backward m.map in.json edited.json --allow-replace -q")
+    expect run_backward_on(mapping, customer, edited) == failed(1, message)
+    expect run_backward_on(mapping, customer, edited, flags: "--allow-replace -q")
       == CommandResult { stdout: `{"a": [{"id": 2}]}` }
   })
 }
@@ -117,8 +132,7 @@ test "a value in the report is JSON, even if it has characters that a terminal w
     with scenarios {
   with_tool(() => {
     value = `"é\u007f\u0085\u200f\u2028\u001b[0m\n"`
-    write_file("edited.json", "\{\"ref\": {value}}")
-    expect run_command("backward m.map in.json edited.json").stderr.lines()[1]
+    expect run_backward_on(id_map, original, "\{\"ref\": {value}}").stderr.lines()[1]
       == "  change id from \"A1\" to {value}"
   })
 }
@@ -128,37 +142,32 @@ test "forward prints no record that's too deep to be sent back" with scenarios {
     (opening, closing) = each(("[", "]"), (`{"a":`, "}"))
     middle = each("1", "[]", `{}`)
     deepest = `{"a":` + opening.repeat(998) + middle + closing.repeat(998) + "}"
-    write_file("in.json", deepest)
-    write_file("m.map", `nest -> x { rename a -> y }`)
-    write_file("edited.json", run_command("forward m.map in.json").stdout)
-    expect run_command("backward -q m.map in.json edited.json") == CommandResult { stdout: deepest }
+    mapping = `nest -> x { rename a -> y }`
+    sent = run_forward_on(mapping, deepest).stdout
+    expect run_backward_on(mapping, deepest, sent, flags: "-q") == CommandResult { stdout: deepest }
 
-    write_file("m.map", `nest -> w { nest -> x { rename a -> y } }`)
-    expect run_command("forward m.map in.json")
-      == failed(2, "in.json: the carrier's record would be nested more than 1000 levels deep")
+    expect run_forward_on(`nest -> w { nest -> x { rename a -> y } }`, deepest)
+      == failed(2, "o.json: the carrier's record would be nested more than 1000 levels deep")
   })
 }
 
 test "forward succeeds on the deepest correction that backward prints" with scenarios {
   with_tool(() => {
     deepest = "[".repeat(997) + each("1", "[]", `{}`) + "]".repeat(997)
-    write_file("m.map", `nest -> w { nest -> x { rename id -> y } }`)
-    write_file("edited.json", `{"w": {"x": {"y": [` + deepest + "]}}}")
-    expect run_command("backward m.map in.json edited.json")
+    mapping = `nest -> w { nest -> x { rename id -> y } }`
+    expect run_backward_on(mapping, original, `{"w": {"x": {"y": [` + deepest + "]}}}")
       is CommandResult { exit_code: 2, stdout: "", .. }
 
-    write_file("edited.json", `{"w": {"x": {"y": ` + deepest + "}}}")
-    write_file("out.json", run_command("backward m.map in.json edited.json").stdout)
-    expect run_command("forward m.map out.json").exit_code == 0
+    corrected = run_backward_on(mapping, original, `{"w": {"x": {"y": ` + deepest + "}}}").stdout
+    expect run_forward_on(mapping, corrected).exit_code == 0
   })
 }
 
 test "a value in a refusal is JSON too" with scenarios {
   with_tool(() => {
-    write_file("m.map", `translate id -> ref { "A1" -> "EXP\u200f" }`)
-    write_file("edited.json", `{"ref": "EXP"}`)
+    mapping = `translate id -> ref { "A1" -> "EXP\u200f" }`
     message = `ref is refused by translate (line 1): "EXP" isn't one of the table's codes`
-    expect run_command("backward m.map in.json edited.json")
+    expect run_backward_on(mapping, original, `{"ref": "EXP"}`)
       == failed(1, message + ` ["EXP\u200f"]`)
   })
 }
@@ -169,6 +178,7 @@ test "whatever the message, a name or a value in it is JSON that's safe on a ter
 ) with scenarios {
   // These cover the control characters, the line separators and the direction marks.
   odd = "-{Char(first)}{Char.of(0x2000 + u32(second)) else panic("it's a character")}"
+  quoted = json.quote(odd)
   cases: List<(Text, Text, Text?)> = [
     (`rename ODD -> x  rename a -> y`, `{"a": 1}`, none),
     (`rename a -> x  rename b -> y`, `{"b": 1}`, `{"x": ODD}`),
@@ -182,15 +192,14 @@ test "whatever the message, a name or a value in it is JSON that's safe on a ter
   ]
   with_tool(
     () => for (mapping, customer, edited) in cases {
-      write_file("m.map", mapping.replace("ODD", json.quote(odd)))
-      write_file("in.json", customer.replace("ODD", json.quote(odd)))
-      var command = "forward m.map in.json"
-      if edited is some(text) {
-        write_file("edited.json", text.replace("ODD", json.quote(odd)))
-        command = "backward m.map in.json edited.json"
+      (mapping_text, customer_text) =
+        (mapping.replace("ODD", quoted), customer.replace("ODD", quoted))
+      message = match edited {
+        none => run_forward_on(mapping_text, customer_text).stderr
+        some(text) =>
+          run_backward_on(mapping_text, customer_text, text.replace("ODD", quoted)).stderr
       }
 
-      message = run_command(command).stderr
       expect not message.char_list().any(c => c != '\n' and c.is_unsafe_to_print())
       var input = scan.new(message)
       _ = input.eat_until('"')
@@ -201,9 +210,8 @@ test "whatever the message, a name or a value in it is JSON that's safe on a ter
 
 test "a comment in a mapping ends at a lone CR" with scenarios {
   with_tool(() => {
-    write_file("m.map", "# Acme\rrename a -> x\rrename b -> y\r")
-    write_file("in.json", `{"a": 1, "b": 2}`)
-    expect run_command("forward m.map in.json") == CommandResult {
+    mapping = "# Acme\rrename a -> x\rrename b -> y\r"
+    expect run_forward_on(mapping, `{"a": 1, "b": 2}`) == CommandResult {
       stdout: "\{\n  \"x\": 1,\n  \"y\": 2\n}\n",
       stderr: "a -> x, by rename (line 2)\nb -> y, by rename (line 3)\n",
     }
@@ -213,23 +221,17 @@ test "a comment in a mapping ends at a lone CR" with scenarios {
 test "reports, refusals and errors count each of a mapping's mixed line endings once"
     with scenarios {
   with_tool(() => {
-    write_file(
-      "m.map",
-      "rename a -> x # the reference\r\n\rrename c -> z # the weight\rrename b -> y\n",
-    )
-    write_file("in.json", `{"a": 1, "b": 2, "own": true}`)
-    write_file("edited.json", `{"x": 1, "y": 5}`)
-    expect run_command("backward m.map in.json edited.json") == CommandResult {
+    mapping = "rename a -> x # the reference\r\n\rrename c -> z # the weight\rrename b -> y\n"
+    (customer, edited) = (`{"a": 1, "b": 2, "own": true}`, `{"x": 1, "y": 5}`)
+    expect run_backward_on(mapping, customer, edited) == CommandResult {
       stdout: `{"a": 1, "b": 5, "own": true}`,
       stderr: "1 change for the customer:\n  change b from 2 to 5\n    for y, by rename (line 4)\n",
     }
 
-    write_file("m.map", "rename a -> x\n\r\r\ntranslate b -> y \{ 2 -> 3 }")
-    expect run_command("backward m.map in.json edited.json")
+    expect run_backward_on("rename a -> x\n\r\r\ntranslate b -> y \{ 2 -> 3 }", customer, edited)
       == failed(1, "y is refused by translate (line 4): 5 isn't one of the table's codes [3]")
 
-    write_file("m.map", "# Acme\r\nrename a -> x # the reference\r  bogus\r")
-    expect run_command("forward m.map in.json")
+    expect run_forward_on("# Acme\r\nrename a -> x # the reference\r  bogus\r", customer)
       == failed(2, "m.map:3:3: expected a piece: rename, nest, translate, split or match")
   })
 }
@@ -246,20 +248,12 @@ const boxes = `{"boxes": [{"id": "B1", "kg": 2.50, "kind": "carton", "shelf": "A
 
 const b1_is_b7 = `parcels[barcode="B1"] -> parcels[barcode="B7"]`
 
-fn run_with_moves(mapping: Str, customer: Str, edited: Str, moves: Str) -> CommandResult {
-  write_file("m.map", mapping)
-  write_file("o.json", customer)
-  write_file("e.json", edited)
-  write_file("moves.txt", moves)
-  run_command("backward m.map o.json e.json --moves moves.txt")
-}
-
 test "a rekeyed parcel keeps its place and its hidden fields, and gets its other edits"
     with scenarios {
   with_tool(() => {
     edited = `{"parcels": [{"barcode": "B7", "weight": 2.75, "type": "BX"}, `
       + `{"barcode": "B2", "weight": 4}]}`
-    expect run_with_moves(boxes_map, boxes, edited, b1_is_b7) == CommandResult {
+    expect run_backward_on(boxes_map, boxes, edited, b1_is_b7) == CommandResult {
       stdout: boxes.replace(`"B1", "kg": 2.50`, `"B7", "kg": 2.75`),
       stderr: `
         2 changes for the customer:
@@ -279,7 +273,7 @@ test "keys can be swapped, unless the record is unedited" with scenarios {
       + "parcels[barcode=\"B2\"] -> parcels[barcode=\"B1\"]\n"
     edited = `{"parcels": [{"barcode": "B2", "weight": 2.50, "type": "BX"}, `
       + `{"barcode": "B1", "weight": 4}]}`
-    expect run_with_moves(boxes_map, boxes, edited, swap) == CommandResult {
+    expect run_backward_on(boxes_map, boxes, edited, swap) == CommandResult {
       stdout: `{"boxes": [{"id": "B2", "kg": 2.50, "kind": "carton", "shelf": "A7"}, `
         + `{"id": "B1", "kg": 4, "shelf": "C2"}], "own": 1}`,
       stderr: `
@@ -292,10 +286,10 @@ test "keys can be swapped, unless the record is unedited" with scenarios {
         `,
     }
 
-    sent = run_command("forward m.map o.json").stdout
-    expect run_with_moves(boxes_map, boxes, sent, swap)
+    sent = run_forward_on(boxes_map, boxes).stdout
+    expect run_backward_on(boxes_map, boxes, sent, swap)
       == failed(1, "moves.txt:2: this would rekey or move a parcel, but the record is unedited")
-    expect run_with_moves(boxes_map, boxes, sent, b1_is_b7.replace("B7", "B1"))
+    expect run_backward_on(boxes_map, boxes, sent, b1_is_b7.replace("B7", "B1"))
       == CommandResult { stdout: boxes, stderr: "No changes.\n" }
   })
 }
@@ -304,7 +298,7 @@ test "a parcel is new if a line has taken the original with its key" with scenar
   with_tool(() => {
     edited = `{"parcels": [{"barcode": "B7", "weight": 2.50, "type": "BX"}, `
       + `{"barcode": "B2", "weight": 4}, {"barcode": "B1", "weight": 9}]}`
-    expect run_with_moves(boxes_map, boxes, edited, b1_is_b7) == CommandResult {
+    expect run_backward_on(boxes_map, boxes, edited, b1_is_b7) == CommandResult {
       stdout: boxes.replace("B1", "B7").replace("]", `, {"id": "B1", "kg": 9}]`),
       stderr: `
         2 changes for the customer:
@@ -323,11 +317,11 @@ test "a bad line of moves has exit code 1, and a file that can't be used has 2" 
     edited = `{"parcels": [{"barcode": "B7", "weight": 1}, {"barcode": "B8", "weight": 1.50}, `
       + `{"barcode": "B2", "weight": 4}]}`
     twice = "{b1_is_b7}\n{b1_is_b7.replace("B7", "B8")}\n"
-    expect run_with_moves(boxes_map, boxes, edited, twice)
+    expect run_backward_on(boxes_map, boxes, edited, twice)
       == failed(1, "moves.txt:2: the parcel on the left is already named on line 1")
-    expect run_with_moves(boxes_map, boxes, edited.replace("B8", "B7"), b1_is_b7)
+    expect run_backward_on(boxes_map, boxes, edited.replace("B8", "B7"), b1_is_b7)
       == failed(1, `parcels is refused by match (line 1): two parcels have barcode "B7"`)
-    expect run_with_moves(boxes_map, boxes, edited, twice + "parcels[barcode=B2]")
+    expect run_backward_on(boxes_map, boxes, edited, twice + "parcels[barcode=B2]")
       == failed(2, "moves.txt:3:17: expected a JSON value")
     expect run_command("backward m.map o.json e.json --moves x")
       == failed(2, "x: no such file or folder")
@@ -356,7 +350,7 @@ test "boxes follow a rekeyed pallet, and one that moves to it joins the end" wit
       units[sscc="P2"] -> units[sscc="P9"]
       `
     p9 = `{"id": "P9", "dock": 5, "boxes": ` + "[{b2}, {b3}]}"
-    expect run_with_moves(pallets_map, pallets, edited, moves) == CommandResult {
+    expect run_backward_on(pallets_map, pallets, edited, moves) == CommandResult {
       stdout: `{"pallets": ` + "[{p1_with_b1}, {p9}]}",
       stderr: `
         3 changes for the customer:
@@ -377,7 +371,7 @@ test "a box leaves its pallet before that's removed, and isn't shown in it" with
     edited = `{"units": [{"sscc": "P2", `
       + `"parcels": [{"barcode": "B3", "weight": 4}, {"barcode": "B2", "weight": 3}]}]}`
     moves = `units[sscc="P1"].parcels[barcode="B2"] -> units[sscc="P2"].parcels[barcode="B2"]`
-    expect run_with_moves(pallets_map, pallets, edited, moves) == CommandResult {
+    expect run_backward_on(pallets_map, pallets, edited, moves) == CommandResult {
       stdout: `{"pallets": [` + p2.replace("]", ", {b2}]") + "]}",
       stderr: `
         2 changes for the customer:
@@ -399,7 +393,7 @@ test "a box enters a pallet after that's added, and its edits are changes of the
       + `{"sscc": "P3", "parcels": [{"barcode": 77, "weight": 8}]}]}`
     moves = `units[sscc="P1"].parcels[barcode="B2"] -> units[sscc="P3"].parcels[barcode=77]`
     p3 = `{"id": "P3", "boxes": [{"id": 77, "kg": 8, "shelf": "C2"}]}`
-    expect run_with_moves(pallets_map, pallets, edited, moves) == CommandResult {
+    expect run_backward_on(pallets_map, pallets, edited, moves) == CommandResult {
       stdout: `{"pallets": ` + "[{p1_with_b1}, {p2}, {p3}]}",
       stderr: `
         3 changes for the customer:
@@ -424,12 +418,6 @@ const lenient_map = `
     else keep  # The desk fixes the rest.
   }
   `
-
-fn run_forward_on(mapping: Str, customer: Str) -> CommandResult {
-  write_file("m.map", mapping)
-  write_file("o.json", customer)
-  run_command("forward m.map o.json")
-}
 
 test "under else keep, an unlisted code reaches the carrier as it is" with scenarios {
   with_tool(() => {
@@ -477,16 +465,10 @@ test "a record in place of a code, or an else keep that isn't last, has exit cod
   })
 }
 
-fn run_lenient_backward(customer: Str, edited: Str) -> CommandResult {
-  write_file("m.map", lenient_map)
-  write_file("o.json", customer)
-  write_file("e.json", edited)
-  run_command("backward m.map o.json e.json")
-}
-
 test "under else keep, the desk can fix an unlisted code, or give one" with scenarios {
   with_tool(() => {
-    expect run_lenient_backward(
+    expect run_backward_on(
+      lenient_map,
       `{"country": "FR", "speed": "Economy", "own": 1}`,
       `{"destination": "FR", "product": "STD"}`,
     )
@@ -501,7 +483,8 @@ test "under else keep, the desk can fix an unlisted code, or give one" with scen
           `,
       }
 
-    expect run_lenient_backward(
+    expect run_backward_on(
+      lenient_map,
       `{"country": "UK", "speed": "economy", "own": 1}`,
       `{"destination": "IE", "product": "STD"}`,
     )
@@ -519,7 +502,8 @@ test "under else keep, the desk can fix an unlisted code, or give one" with scen
 
 test "under else keep, a list in place of a code is refused" with scenarios {
   with_tool(() => {
-    expect run_lenient_backward(
+    expect run_backward_on(
+      lenient_map,
       `{"country": "UK", "speed": "ground"}`,
       `{"destination": ["FR"], "product": "STD"}`,
     ) == failed(1, `destination is refused by translate (line 1): ["FR"] isn't a code`)
@@ -537,7 +521,7 @@ test "else keep works in rekeyed and added parcels" with scenarios {
       `{"boxes": [{"id": "B1", "origin": "CN", "shelf": "A7"}, ` + `{"id": "B2", "shelf": "C2"}]}`
     edited = `{"parcels": [{"barcode": "B7", "made_in": "CN"}, `
       + `{"barcode": "B2", "made_in": "DE"}, {"barcode": "B3", "made_in": "VN"}]}`
-    expect run_with_moves(mapping, customer, edited, b1_is_b7) == CommandResult {
+    expect run_backward_on(mapping, customer, edited, b1_is_b7) == CommandResult {
       stdout: `{"boxes": [{"id": "B7", "origin": "CN", "shelf": "A7"}, `
         + `{"id": "B2", "shelf": "C2", "origin": "DE"}, {"id": "B3", "origin": "VN"}]}`,
       stderr: `
@@ -577,8 +561,7 @@ test "an original in which the mapping finds nothing has exit code 2, whatever t
     expect run_command("forward m.map o.json --quiet") == misfit
 
     edited = each(`{"reference": "A-1", "parcels": [{"barcode": "B1", "weight": 6}]}`, `{}`)
-    write_file("e.json", edited)
-    expect run_command("backward m.map o.json e.json") == misfit
+    expect run_backward_on(mapping, customer, edited) == misfit
   })
 }
 
@@ -586,8 +569,9 @@ test "an empty edited record is refused, before any moves are checked" with scen
   with_tool(() => {
     reason = "the edited record is empty, so the result couldn't go forward again"
     refused = failed(1, "the edit is refused: {reason}")
-    expect run_with_moves(order_map, order, each(`{}`, " \{ }\n"), b1_is_b7) == refused
-    expect run_command("backward m.map o.json e.json" + each("", " --allow-replace")) == refused
+    empty = each(`{}`, " \{ }\n")
+    expect run_backward_on(order_map, order, empty, b1_is_b7) == refused
+    expect run_backward_on(order_map, order, empty, flags: each("", "--allow-replace")) == refused
   })
 }
 
@@ -597,10 +581,8 @@ test "one field is enough, even an empty list or a null" with scenarios {
       each((`{"boxes": []}`, `"parcels": []`), (`{"order_no": null}`, `"reference": null`))
     sent = run_forward_on(order_map, customer).stdout
     expect sent == "\{\n  {field}\n}\n"
-
-    write_file("o.json", order)
-    write_file("e.json", sent)
-    expect run_command("backward -q m.map o.json e.json") == CommandResult { stdout: customer }
+    expect run_backward_on(order_map, order, sent, flags: "-q")
+      == CommandResult { stdout: customer }
   })
 }
 
@@ -614,7 +596,7 @@ const swap_moves = `
 
 test "a second --moves has exit code 2" with scenarios {
   with_tool(() => {
-    expect run_with_moves(order_map, order, b1_and_b2_swapped, swap_moves).exit_code == 0
+    expect run_backward_on(order_map, order, b1_and_b2_swapped, swap_moves).exit_code == 0
     write_file("more.txt", "# Nothing more today.\n")
     first = "--moves" + each(" ", "=") + "moves.txt"
     second = "--moves" + each("=", " ") + each("more.txt", "moves.txt")
@@ -626,7 +608,7 @@ test "a second --moves has exit code 2" with scenarios {
 
 test "a flag may be repeated" with scenarios {
   with_tool(() => {
-    stdout = run_with_moves(order_map, order, b1_and_b2_swapped, swap_moves).stdout
+    stdout = run_backward_on(order_map, order, b1_and_b2_swapped, swap_moves).stdout
     flags = "--allow-replace --quiet --allow-replace --quiet -qq"
     expect run_command("-q backward m.map o.json e.json --moves moves.txt {flags}")
       == CommandResult { stdout }
@@ -670,7 +652,7 @@ test "a change to an invisible character shows in the report, and the record isn
       .replace("|", "\u{200b}")
       .replace("_", "\u{a0}")
     edited = `{"parcels": [{"barcode": "é|1", "postcode": "LS1 4AP"}]}`.replace("|", "\u{200b}")
-    expect run_with_moves(mapping, customer, edited, "") == CommandResult {
+    expect run_backward_on(mapping, customer, edited) == CommandResult {
       stdout: customer.replace("LS1\u{a0}", "LS1 "),
       stderr: `
         1 change for the customer:
@@ -723,19 +705,17 @@ test "every kind of message shows the invisible characters in a name, a key or a
     with scenarios {
   with_tool(() => {
     (word, shown) = invisible_word()
-    write_file(
-      "m.map",
-      each(
-        `match "W" by "W" -> "W" by "W" { split b on " " -> y, "W2" }`,
-        `rename a -> x  rename "W" -> y`,
-        `rename a -> "W"  rename b -> "W"`,
-        `translate "W" -> x {}`,
-        `translate a -> "W" { 1 -> "W" }`,
-      ).replace("W", word),
-    )
-    write_file("o.json", `{"a": 1, "W": [{"W": "W", "b": "W"}]}`.replace("W", word))
-    write_file("e.json", `{"W": [{"W": "W", "y": "W", "W2": "W"}]}`.replace("W", word))
-    message = run_command(each("forward m.map o.json", "backward m.map o.json e.json")).stderr
+    mapping = each(
+      `match "W" by "W" -> "W" by "W" { split b on " " -> y, "W2" }`,
+      `rename a -> x  rename "W" -> y`,
+      `rename a -> "W"  rename b -> "W"`,
+      `translate "W" -> x {}`,
+      `translate a -> "W" { 1 -> "W" }`,
+    ).replace("W", word)
+    customer = `{"a": 1, "W": [{"W": "W", "b": "W"}]}`.replace("W", word)
+    edited = `{"W": [{"W": "W", "y": "W", "W2": "W"}]}`.replace("W", word)
+    message =
+      each(run_forward_on(mapping, customer), run_backward_on(mapping, customer, edited)).stderr
     expect message.contains(shown) and message.replace(shown, "").is_ascii()
   })
 }
@@ -743,6 +723,7 @@ test "every kind of message shows the invisible characters in a name, a key or a
 test "an error shows the invisible characters in an argument too" with scenarios {
   with_tool(() => {
     (word, shown) = invisible_word()
+    write_file("m.map", id_map)
     write_file("empty{word}", `{}`)
     command = each("", "forward --", "forward m.map missing", "forward m.map empty")
     CommandResult { exit_code, stdout, stderr, .. } = run_command(command + word)
@@ -764,7 +745,7 @@ test "a name with invisible characters can be copied from a report into a file o
     name = after_arrow.cut(']').0 + "]"
     expect name.count(shown) == 4
     moves = "{name} -> {name.replace("old", "new")}"
-    expect run_with_moves(mapping, customer, sent.stdout.replace("old", "new"), moves).stdout
+    expect run_backward_on(mapping, customer, sent.stdout.replace("old", "new"), moves).stdout
       == customer.replace("old", "new")
   })
 }
@@ -789,13 +770,6 @@ test "a # straight after an unquoted name has exit code 2, and any other begins 
         `,
     }
   })
-}
-
-fn run_backward_on(mapping: Str, customer: Str, edited: Str, flags: Str = "") -> CommandResult {
-  write_file("m.map", mapping)
-  write_file("o.json", customer)
-  write_file("e.json", edited)
-  run_command("backward m.map o.json e.json {flags}")
 }
 
 test "an unedited record comes back byte for byte, however either file is written" with scenarios {
@@ -848,19 +822,20 @@ test "with --allow-replace, a changed key is a removal and an addition" with sce
       "parcels is refused by match (line 1): one parcel is removed and another"
     )
 
-    expect run_backward_on(weights_map, two_boxes, edited, "--allow-replace") == CommandResult {
-      stdout: `{"boxes": [{"id": "B3", "kg": 5}, {"id": "B2", "kg": 7, "shelf": "C2"}]}`,
-      stderr: `
-        3 changes for the customer:
-          remove from boxes the parcel {"id": "B1", "kg": 5, "shelf": "A7"}
-            for parcels, by match (line 1)
-          add to boxes the parcel {"id": "B3", "kg": 5}
-            for parcels, by match (line 1)
-          reorder boxes by id as "B3", "B2"
-            for parcels, by match (line 1)
+    expect run_backward_on(weights_map, two_boxes, edited, flags: "--allow-replace")
+      == CommandResult {
+        stdout: `{"boxes": [{"id": "B3", "kg": 5}, {"id": "B2", "kg": 7, "shelf": "C2"}]}`,
+        stderr: `
+          3 changes for the customer:
+            remove from boxes the parcel {"id": "B1", "kg": 5, "shelf": "A7"}
+              for parcels, by match (line 1)
+            add to boxes the parcel {"id": "B3", "kg": 5}
+              for parcels, by match (line 1)
+            reorder boxes by id as "B3", "B2"
+              for parcels, by match (line 1)
 
-        `,
-    }
+          `,
+      }
   })
 }
 
@@ -879,7 +854,7 @@ test "a box can be rekeyed and edited as it moves to a new pallet, which has a n
     edited = `{"units": [{"sscc": "P1", "parcels": []}, {"sscc": "P2", `
       + `"parcels": [{"barcode": "B7", "type": "BX"}, {"barcode": "B2", "type": "BX"}]}]}`
     moves = `units[sscc="P1"].parcels[barcode="B1"] -> units[sscc="P2"].parcels[barcode="B7"]`
-    expect run_with_moves(mapping, customer, edited, moves) == CommandResult {
+    expect run_backward_on(mapping, customer, edited, moves) == CommandResult {
       stdout: `{"pallets": [{"id": "P1", "dock": 4, "boxes": []}, {"id": "P2", "boxes": [`
         + `{"tag": {"id": "B7", "ink": "red"}, "kind": "box"}, `
         + `{"tag": {"id": "B2"}, "kind": "box"}]}]}`,
@@ -910,7 +885,7 @@ test "a bad line of moves is refused before an earlier one that would rekey an u
       parcels[barcode="B9"] -> parcels[barcode="B1"]
       `
     reason = "the name on the left finds no parcel in the record that forward makes"
-    expect run_with_moves(weights_map, two_boxes, unedited, moves)
+    expect run_backward_on(weights_map, two_boxes, unedited, moves)
       == failed(1, "moves.txt:2: {reason}")
   })
 }
