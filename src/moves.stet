@@ -77,16 +77,27 @@ pub fn Moves.keeps(self, wanted: Parcels, key: Scalar) -> Bool {
   @takes(key) or (wanted.has(key) and @origin(key) is none)
 }
 
-// Finds the parcels that the lines name, and returns the moves as seen from the top of the records.
+pub data Resolved {
+  moves: Moves,            // as seen from the top of the records
+  first_relocation: Int?,  // the first line that rekeys or moves its parcel
+}
+
+// Finds the parcels that the lines name.
 pub fn resolve(
   mapping: Mapping,
   customer: Record,
   edited: Fields,
-  is_unedited: Bool,
   pairings: [Pairing],
-) -> Moves {
+) -> Resolved {
   // No parcel is named twice on one side.
   claim if succeeds { are_one_to_one(pairings) }
+  claim if pairings.is_empty() {
+    succeeds and result.moves.is_empty() and result.first_relocation is none
+  }
+
+  if pairings.is_empty() {
+    return Resolved { moves: Moves.empty(), first_relocation: none }
+  }
 
   left = Names.new(pairings.map(pairing => pairing.left))
   right = Names.new(pairings.map(pairing => pairing.right))
@@ -121,13 +132,12 @@ pub fn resolve(
   }
 
   for position, pairing in pairings {
-    if is_unedited and outcomes.get(position) is some(:rekeyed_or_moved) {
-      reason = "this would rekey or move a parcel, but the record is unedited"
-      fail BadMove { line: pairing.line, reason }
+    if outcomes.get(position) is some(:rekeyed_or_moved) {
+      return Resolved { moves, first_relocation: pairing.line }
     }
   }
 
-  moves
+  Resolved { moves, first_relocation: none }
 }
 
 spec fn are_one_to_one(pairings: [Pairing]) -> Bool {

@@ -1,5 +1,6 @@
 import ./move_syntax
 import ./reading { read_document }
+import ./shipments
 import ./syntax
 
 const mapping = `
@@ -13,14 +14,25 @@ const sent = `
   {"n": {"x": [{"k": 1, "y": [{"k": 5}]}, {"k": 2, "y": [{"k": 5}]}]}, "z": [{"k": 1}], "w": [{"k": 1}]}
   `
 
-fn problem(lines: [Text], is_unedited: Bool = false) -> Text {
+// Returns how `resolve` refuses these lines.
+fn problem(lines: [Text]) -> Text {
   (customer, edited) = (read_document(original).record, read_document(sent).record)
   pairings = move_syntax.parse(lines.join("\n"))
-  _ = resolve(
+  _ = resolve(syntax.parse(mapping), customer, edited.fields, pairings) catch BadMove(e) {
+    return "{e.line}: {e.reason}"
+  }
+
+  "none"
+}
+
+// Returns how a whole correction refuses these lines, when the record comes back as it was sent.
+fn unedited_problem(lines: [Text]) -> Text {
+  (unedited, pairings) = (read_document(sent).record, move_syntax.parse(lines.join("\n")))
+  _ = shipments.correct(
     syntax.parse(mapping),
-    customer,
-    edited.fields,
-    is_unedited,
+    original,
+    unedited,
+    false,
     pairings,
   ) catch BadMove(e) {
     return "{e.line}: {e.reason}"
@@ -73,10 +85,10 @@ test "an unedited record is refused for the first line that would rekey or move 
   in_place: List<Text> = ["n.x[k=1].y[k=5] -> n.x[k=1].y[k=5]"]
   across: List<Text> = ["n.x[k=1].y[k=5] -> n.x[k=2].y[k=5]"]
   expect problem(swap + across) == "none"
-  expect problem(in_place + ["z[k=1] -> z[k=1]"], is_unedited: true) == "none"
-  expect problem(across, is_unedited: true) == "1{refused}"
+  expect unedited_problem(in_place + ["z[k=1] -> z[k=1]"]) == "none"
+  expect unedited_problem(across) == "1{refused}"
 
   // Once its pallet is rekeyed, the box stays put by following it, and moves by keeping its name.
-  expect problem(across + swap, is_unedited: true) == "2{refused}"
-  expect problem(in_place + swap, is_unedited: true) == "1{refused}"
+  expect unedited_problem(across + swap) == "2{refused}"
+  expect unedited_problem(in_place + swap) == "1{refused}"
 }

@@ -3,7 +3,7 @@ import ./backward { Change, Merged, Refusal }
 import ./forward { Mapped, Misfit }
 import ./hidden { keeps_hidden }
 import ./mappings { Mapping }
-import ./moves { Moves, resolve }
+import ./moves { BadMove, Moves, Resolved, resolve }
 import ./names { Pairing }
 import ./places { Place }
 import ./reading { Document, read_document }
@@ -63,12 +63,12 @@ pub fn correct(
   // Unless it's the original, it holds just the data of a record that has kept every hidden field.
   // That record hasn't both lost a parcel and gained one, unless that's allowed.
   claim if succeeds and result.text != original {
-    moves = find_moves(mapping, original, edited, false, pairings)
+    was = read_document(original).record
+    moves = resolve(mapping, was, edited.fields, pairings).moves
     any merged: Record {
       alike_fields(read_document(result.text).record.fields, merged.fields)
-        and keeps_hidden(mapping.pieces, moves, read_document(original).record, merged)
-        and (allow_replace
-          or not replaces_parcel(mapping.pieces, moves, read_document(original).record, merged))
+        and keeps_hidden(mapping.pieces, moves, was, merged)
+        and (allow_replace or not replaces_parcel(mapping.pieces, moves, was, merged))
     }
   }
 
@@ -78,8 +78,12 @@ pub fn correct(
     fail Refusal { place: Place.top(), reason }
   }
 
-  moves = find_moves(mapping, original, edited, is_unedited, pairings)
-  if is_unedited { return Correction { text: original, changes: [] } }
+  Resolved { moves, first_relocation } =
+    resolve(mapping, read_document(original).record, edited.fields, pairings)
+  if is_unedited {
+    some(line) = first_relocation else return Correction { text: original, changes: [] }
+    fail BadMove { line, reason: "this would rekey or move a parcel, but the record is unedited" }
+  }
 
   Draft { document, changes } = merge(mapping, original, edited, moves)
   if not allow_replace { refuse_replacement(changes) }
@@ -113,30 +117,13 @@ pub proof fn only_replacement_needs_allowing(
     allow_replace: true,
     pairings: pairings,
   ) returns allowed
-      and find_moves(mapping, original, edited, false, pairings) returns moves
-      and merge(mapping, original, edited, moves) returns draft
-      and not replaces_parcel(
-        mapping.pieces,
-        moves,
-        read_document(original).record,
-        draft.document.record,
-      ) {
+      and read_document(original) returns was
+      and resolve(mapping, was.record, edited.fields, pairings) returns resolved
+      and merge(mapping, original, edited, resolved.moves) returns draft
+      and not replaces_parcel(mapping.pieces, resolved.moves, was.record, draft.document.record) {
     correct(mapping, original, edited, allow_replace: false, pairings: pairings).text
       == allowed.text
   }
-}
-
-fn find_moves(
-  mapping: Mapping,
-  original: Str,
-  edited: Record,
-  is_unedited: Bool,
-  pairings: [Pairing],
-) -> Moves {
-  claim if pairings.is_empty() { succeeds and result.is_empty() }
-
-  if pairings.is_empty() { return Moves.empty() }  // That saves reading the original again.
-  resolve(mapping, read_document(original).record, edited.fields, is_unedited, pairings)
 }
 
 // A correction that hasn't been checked or written yet.
