@@ -122,12 +122,6 @@ fn run_forward(mapping: Mapping, original: cli.File) -> Output {
     }
   }
 
-  // A nest adds a level, and backward has to be able to read whatever forward prints.
-  if not reading.is_readable(mapped.carrier) {
-    reason = "the carrier's record would be nested more than {reading.max_nesting} levels deep"
-    fail Failure.bad_input("{original.text()}: {reason}")
-  }
-
   Output { record: writing.indented(mapped.carrier), report: :steps(mapped.steps) }
 }
 

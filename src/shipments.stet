@@ -13,16 +13,38 @@ import ./writing
 
 pub data Correction { text: Text, changes: List<Change> }
 
+// Makes the carrier's record, as forward prints it.
 pub fn convert(mapping: Mapping, original: Str) -> Mapped {
-  // The carrier never gets an empty record, and one field of any kind is enough.
+  // The carrier never gets an empty record. Any other is sent, unless it's too deep to come back.
   claim if succeeds { not result.carrier.is_empty() }
   claim if read_document(original) returns document
-      and forward.run(mapping, document.record) returns made
-      and not made.carrier.is_empty() {
+      and map_record(mapping, document.record) returns made
+      and reading.is_readable(made.carrier) returns true {
     succeeds and identical(result, made)
   }
 
-  mapped = forward.run(mapping, read_document(original).record)
+  mapped = map_record(mapping, read_document(original).record)
+
+  // A nest adds a level, and backward has to be able to read whatever forward prints. This check
+  // isn't in `map_record`, since backward can still correct such an original with a shallower edit.
+  if not reading.is_readable(mapped.carrier) {
+    reason = "the carrier's record would be nested more than {reading.max_nesting} levels deep"
+    fail Misfit { place: Place.top(), reason }
+  }
+
+  mapped
+}
+
+// Both directions begin with this, so both turn away an original in which the mapping finds
+// nothing.
+fn map_record(mapping: Mapping, customer: Record) -> Mapped {
+  // One field of any kind is enough.
+  claim if succeeds { not result.carrier.is_empty() }
+  claim if forward.run(mapping, customer) returns made and not made.carrier.is_empty() {
+    succeeds and identical(result, made)
+  }
+
+  mapped = forward.run(mapping, customer)
   if mapped.carrier.is_empty() {
     fail Misfit { place: Place.top(), reason: "the mapping finds nothing in this record" }
   }
@@ -37,17 +59,19 @@ pub fn correct(
   allow_replace: Bool = false,
   pairings: [Pairing] = [],
 ) -> Correction {
-  // A correction starts from a record that has something for the carrier, and ends with one.
-  claim if succeeds {
-    convert(mapping, original) returns sent and not sent.carrier.is_empty()
-  }
+  // The mapping finds something in the original, or `map_record` would fail.
+  claim if succeeds { map_record(mapping, read_document(original).record) succeeds }
 
+  // It finds something in the corrected text too, and that's just the edited record.
   claim if succeeds {
-    convert(mapping, result.text) returns sent and not sent.carrier.is_empty()
+    map_record(mapping, read_document(result.text).record) returns sent
+      and alike_fields(sent.carrier, edited.fields)
   }
 
   // Sending back an unedited record gives the original, byte for byte, unless a move is refused.
-  claim if convert(mapping, original) returns sent and alike_fields(sent.carrier, edited.fields) {
+  claim if read_document(original) returns was
+      and map_record(mapping, was.record) returns sent
+      and alike_fields(sent.carrier, edited.fields) {
     if succeeds {
       result.text == original and result.changes.is_empty()
     } else {
@@ -55,13 +79,8 @@ pub fn correct(
     }
   }
 
-  // The text of an accepted correction, mapped forward again, gives the edited record.
-  claim if succeeds {
-    alike_fields(convert(mapping, result.text).carrier, edited.fields)
-  }
-
-  // Unless it's the original, it holds just the data of a record that has kept every hidden field.
-  // That record hasn't both lost a parcel and gained one, unless that's allowed.
+  // Unless the text is the original, it holds just the data of a record that has kept every hidden
+  // field. That record hasn't both lost a parcel and gained one, unless that's allowed.
   claim if succeeds and result.text != original {
     was = read_document(original).record
     moves = resolve(mapping, was, edited.fields, pairings).moves
@@ -72,35 +91,19 @@ pub fn correct(
     }
   }
 
-  is_unedited = are_same_fields(convert(mapping, original).carrier, edited.fields)
-  if edited.fields.is_empty() {
-    reason = "the edited record is empty, so the result couldn't go forward again"
-    fail Refusal { place: Place.top(), reason }
-  }
-
-  Resolved { moves, first_relocation } =
-    resolve(mapping, read_document(original).record, edited.fields, pairings)
+  document = read_document(original)
+  is_unedited = are_same_fields(map_record(mapping, document.record).carrier, edited.fields)
+  refuse_empty(edited)
+  Resolved { moves, first_relocation } = resolve(mapping, document.record, edited.fields, pairings)
   if is_unedited {
-    some(line) = first_relocation else return Correction { text: original, changes: [] }
-    fail BadMove { line, reason: "this would rekey or move a parcel, but the record is unedited" }
+    refuse_relocation(first_relocation)
+    return Correction { text: original, changes: [] }
   }
 
-  Draft { document, changes } = merge(mapping, original, edited, moves)
+  Draft { corrected, changes } = merge(mapping, document, edited, moves)
   if not allow_replace { refuse_replacement(changes) }
-  refuse_too_deep(document.record)
-
-  // Reading and writing JSON aren't proved, so check the very text that will be printed.
-  text = writing.document_text(document)
-  printed = read_back(text, document.record)
-  again = forward.run(mapping, printed) catch _ {
-    panic("a correction doesn't fit its own mapping")
-  }
-
-  if not are_same_fields(again.carrier, edited.fields) {
-    panic("a correction doesn't map forward to the edited record")
-  }
-
-  Correction { text, changes }
+  refuse_too_deep(corrected.record)
+  Correction { text: checked_text(mapping, corrected, edited), changes }
 }
 
 // An edit that only adds parcels, or only removes them, doesn't have to be allowed.
@@ -119,21 +122,36 @@ pub proof fn only_replacement_needs_allowing(
   ) returns allowed
       and read_document(original) returns was
       and resolve(mapping, was.record, edited.fields, pairings) returns resolved
-      and merge(mapping, original, edited, resolved.moves) returns draft
-      and not replaces_parcel(mapping.pieces, resolved.moves, was.record, draft.document.record) {
+      and merge(mapping, was, edited, resolved.moves) returns draft
+      and not replaces_parcel(mapping.pieces, resolved.moves, was.record, draft.corrected.record) {
     correct(mapping, original, edited, allow_replace: false, pairings: pairings).text
       == allowed.text
   }
 }
 
 // A correction that hasn't been checked or written yet.
-data Draft { document: Document, changes: List<Change> }
+data Draft { corrected: Document, changes: List<Change> }
 
-fn merge(mapping: Mapping, original: Str, take edited: Record, moves: Moves) -> Draft {
-  Document { before, record, after } = read_document(original)
+fn merge(mapping: Mapping, take original: Document, take edited: Record, moves: Moves) -> Draft {
+  Document { before, record, after } = take original
   edited.forget_layout()  // Its indentation would be out of place in the customer's file.
   Merged { customer, changes } = backward.run(mapping, record, edited.fields, moves)
-  Draft { document: Document { before, record: customer, after }, changes }
+  Draft { corrected: Document { before, record: customer, after }, changes }
+}
+
+// Reading and writing JSON aren't proved, so this checks the very text that will be printed.
+fn checked_text(mapping: Mapping, take corrected: Document, edited: Record) -> Text {
+  text = writing.document_text(corrected)
+  printed = read_back(text, corrected.record)
+  again = forward.run(mapping, printed) catch _ {
+    panic("a correction doesn't fit its own mapping")
+  }
+
+  if not are_same_fields(again.carrier, edited.fields) {
+    panic("a correction doesn't map forward to the edited record")
+  }
+
+  text
 }
 
 // This takes the record that was written, so that only one of the two stays in memory.
@@ -147,6 +165,19 @@ fn read_back(text: Str, take written: Record) -> Record {
   }
 
   record
+}
+
+fn refuse_empty(edited: Record) {
+  if not edited.fields.is_empty() { return }
+
+  reason = "the edited record is empty, so the result couldn't go forward again"
+  fail Refusal { place: Place.top(), reason }
+}
+
+// An unedited record has to give the original, so no line may rekey or move a parcel in it.
+fn refuse_relocation(first_relocation: Int?) {
+  line = first_relocation else return
+  fail BadMove { line, reason: "this would rekey or move a parcel, but the record is unedited" }
 }
 
 // Unless a move names it, a parcel with a new key, or in another list, looks like a removal and an

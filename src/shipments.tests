@@ -184,8 +184,8 @@ test "under any mapping, a piece whose fields aren't edited changes nothing" (se
   var rng = random.new(seed)
   sample = any_sample(edit rng)
   sent = read_document(writing.indented(convert(sample.mapping, sample.original).carrier)).record
-  draft = merge(sample.mapping, sample.original, sent, Moves.empty())
-  expect writing.document_text(draft.document) == sample.original and draft.changes.is_empty()
+  draft = merge(sample.mapping, read_document(sample.original), sent, Moves.empty())
+  expect writing.document_text(draft.corrected) == sample.original and draft.changes.is_empty()
 }
 
 test "under any mapping, a record that forward can make is accepted as an edit" (seed: u64) {
