@@ -18,7 +18,7 @@ import ./translating { Codes, Synonyms }
 import ./values { Fields, Record, Scalar, Value }
 import ./writing { one_line, scalar_text }
 
-part backward_lists, backward_proofs
+part backward_codes, backward_lists, backward_proofs
 
 // The edit at this place can't be carried back.
 pub data Refusal { place: Place, reason: Text }
@@ -252,84 +252,50 @@ fn convert_back(
     }
   }
 
-  // A choice is noted just if the customer gets a new code, and another would have done as well.
-  claim if succeeds and conversion is not :parcels(_) {
-    notes_choice(
-      changes[(old changes).size..],
-      spot.place,
-      candidates(conversion, was, result),
-      result,
-    )
+  // Only a code is ever chosen. `translate_back` claims when.
+  claim if succeeds and conversion is :rename(_) | :key(_) | :split(_) {
+    every change in changes[(old changes).size..] { change.choices.is_empty() }
   }
 
-  // A code is refused only if no code of the customer's would give it, so an unedited one never is.
-  claim if fails
-      and conversion is :translate(target, codes)
-      and edited.get(target) is some(:scalar(wanted, _)) {
-    every code: Scalar { codes.get(code) != wanted }
-  }
-
-  // A new code is the table's first with that translation. If there's none, it's the desk's own.
-  claim if succeeds
-      and conversion is :translate(target, codes)
-      and edited.get(target) is some(:scalar(wanted, _))
-      and not identical(result, was) {
-    listed = translating.codes_for(codes.translations, codes.translations.size, wanted)
-    result is some(:scalar(code, _)) and code == (listed.first() else wanted)
-  }
-
-  now: Value? = match conversion {
-    :rename(target) | :key(target) => edited.get(target)
-    :translate(target, codes) => translate_back(codes, was, edited.get(target), spot.place)
-    :split(split) => join_parts(split, edited, spot.place)
-    :parcels(matching) => {
-      return merge_list(matching, was, edited.get(matching.target), moves, spot, edit changes)
+  match conversion {
+    :rename(target) => change_field(was, edited.get(target), spot, edit changes)
+    :key(target) => key_back(was, edited.get(target))
+    :translate(target, codes) => translate_back(codes, was, edited.get(target), spot, edit changes)
+    :split(split) => {
+      now = join_parts(split, edited, spot.place)
+      if now is none and conversion.counts_as_absent(was) { return was }
+      change_field(was, now, spot, edit changes)
     }
+    :parcels(matching) =>
+      merge_list(matching, was, edited.get(matching.target), moves, spot, edit changes)
   }
+}
 
+// Notes the change and returns `now`, unless it's the same data as `was`, whose spelling then
+// stays.
+fn change_field(
+  was: Value?,
+  take now: Value?,
+  spot: Spot,
+  edit changes: List<Change>,
+  take choices: List<Choice> = [],
+) -> Value? {
   if now is some(value) {
     proof values.alike_itself(value)
   }
 
-  if now is none and conversion.counts_as_absent(was) { return was }
-  action = difference(was, now) else return was  // That keeps the customer's own spelling.
-
-  // A new key is no change of its own, since its parcel's addition, rekey or move tells of it.
-  if conversion is not :key(_) {
-    changes.push(spot.change(action, choices_for(conversion, edited, spot.place)))
-  }
-
+  action = difference(was, now) else return was
+  changes.push(spot.change(action, choices))
   now
 }
 
-// Several of the customer's codes may share a translation. The original one stays if it can, and
-// otherwise the first in the table is chosen. Under `else keep`, any other code goes back as it is,
-// unless it would then be translated.
-fn translate_back(codes: Codes, was: Value?, edited: Value?, place: Place) -> Value? {
-  value = try edited
-  if value is :scalar(wanted, _) {
-    if was is some(:scalar(code, _)) and codes.get(code) == wanted { return was }
-    if codes.synonyms(wanted) is some(synonyms) { return :scalar(synonyms.value[0], none) }
+// A new key is no change of its own, since its parcel's addition, rekey or move tells of it.
+fn key_back(was: Value?, now: Value?) -> Value? {
+  if now is some(value) {
+    proof values.alike_itself(value)
   }
 
-  if codes.keeps_unlisted {
-    :scalar(code, _) = value else fail Refusal { place, reason: "{one_line(value)} isn't a code" }
-    translation = codes.translations.get(code) else return :scalar(code, none)
-    reason = "{scalar_text(code)} can't go back as it is, "
-      + "since the table would translate it to {scalar_text(translation)}"
-    fail Refusal { place, reason }
-  }
-
-  choices = Set.of(codes.translations.values()).map(code => scalar_text(code)).join(", ")
-  fail Refusal { place, reason: "{one_line(value)} isn't one of the table's codes [{choices}]" }
-}
-
-// This is for a field that has changed, so the customer's own code didn't stay.
-fn choices_for(conversion: Conversion, edited: Fields, place: Place) -> List<Choice> {
-  :translate(target, codes) = conversion else return []
-  some(:scalar(wanted, _)) = edited.get(target) else return []
-  synonyms = codes.synonyms(wanted) else return []
-  if synonyms.value.size > 1 { [Choice { place, codes: synonyms }] } else { [] }
+  if difference(was, now) is none { was } else { now }
 }
 
 fn join_parts(split: Split, edited: Fields, place: Place) -> Value? {

@@ -3,8 +3,7 @@
 part of backward
 
 // If the customer's field has got a new code, these are all that have its translation.
-spec fn candidates(conversion: Conversion, was: Value?, now: Value?) -> [Scalar] {
-  :translate(_, codes) = conversion else return []
+spec fn candidates(codes: Codes, was: Value?, now: Value?) -> [Scalar] {
   some(:scalar(code, _)) = now else return []
   if was is some(:scalar(own, _)) and own == code { return [] }
   translation = codes.get(code) else return []
