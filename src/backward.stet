@@ -9,7 +9,7 @@ import ./hidden {
 import ./mappings { Conversion, Mapping, Matching, Piece, is_reversible, is_reversible_inside }
 import ./meaning { converts_to, has_parts, lists_match, maps_to, parcels_match, shows }
 import ./moves { Moves }
-import ./names { Names }
+import ./names { NameCursor }
 import ./parcels { Parcels, key_in }
 import ./places { Place }
 import ./replacement { Event, has_no, list_has_no, parcel_has_no }

@@ -310,9 +310,14 @@ fn instructions(original: Str, edited: Str, lines: [Text]) -> Text {
   mapping = syntax.parse(
     `match a by k -> a by k { match b by k -> b by k { translate c -> c { 1 -> 0, 2 -> 0 } } }`
   )
-  (record, pairings) = (read_document(edited).record, move_syntax.parse(lines.join("\n")))
-  changes =
-    shipments.correct(mapping, original, record, allow_replace: false, pairings: pairings).changes
+  (record, move_lines) = (read_document(edited).record, move_syntax.parse(lines.join("\n")))
+  changes = shipments.correct(
+    mapping,
+    original,
+    record,
+    allow_replace: false,
+    move_lines: move_lines,
+  ).changes
   reports.change_lines(changes)[1..]
     .filter(line => not line.starts_with("    for "))
     .map(line => line[2..])

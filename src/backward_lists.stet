@@ -21,11 +21,11 @@ fn merge_list(
   if original is none and edited is none { return was }
 
   empty = Value.list([], none)
-  originals = parcels.by_key(original else empty, matching.customer_key) catch e {
+  originals = parcels.by_key_or_fail(original else empty, matching.customer_key) catch e {
     fail Misfit { place: spot.place, reason: e.reason }
   }
 
-  wanted = parcels.by_key(edited else empty, [matching.carrier_key]) catch e {
+  wanted = parcels.by_key_or_fail(edited else empty, [matching.carrier_key]) catch e {
     fail Refusal { place: spot.place, reason: e.reason }
   }
 
@@ -43,7 +43,7 @@ fn merge_list(
   prove every i in 0..items.size {
     identical(
       original_of(wanted.key_at(i), moves, items_of(was), matching.customer_key),
-      moves.original(originals, wanted.key_at(i)),
+      moves.merge_base(originals, wanted.key_at(i)),
     )
   } by {
     finds_original(wanted.key_at(i), moves, items_of(was), originals, matching.customer_key)
@@ -79,7 +79,7 @@ spec fn is_merged(
     and keeps_hidden(
       matching.pieces,
       moves.at_parcel(key),
-      moves.original(originals, key) else Record {},
+      moves.merge_base(originals, key) else Record {},
       parcel,
     )
 }
@@ -143,7 +143,7 @@ fn merge_parcel(
     )
   }
 
-  original = moves.original(originals, key)
+  original = moves.merge_base(originals, key)
   inside = moves.at_parcel(key)
   at_parcel = spot.at_parcel(matching, key, is_new: original is none)
   var parcel = copy original else Record {}, inner_changes = List<Change>()
@@ -164,7 +164,7 @@ fn note_addition(
   matching: Matching,
   parcel: Record,
   take inner_changes: List<Change>,
-  arriving: Names,
+  arriving: NameCursor,
   spot: Spot,
   edit changes: List<Change>,
 ) {
@@ -197,22 +197,23 @@ fn note_move(
 ) {
   claim notes_parcels(old changes, changes, true, true)
 
-  if moves.origin(key) is some(origin) and moves.changes_list(key) {
+  if moves.named_origin(key) is some(origin) and moves.changes_list(key) {
     changes.push(spot.change(:move(origin.place, destination)))
   }
 }
 
 // An added or removed parcel is shown without those that move in or out, at any depth.
-fn without_named(pieces: [Piece], take record: Record, outer: Names) -> Record {
+fn without_named(pieces: [Piece], take record: Record, outer: NameCursor) -> Record {
   for piece in pieces {
-    names = outer.through(piece)
-    if names.is_empty() { continue }
+    cursor = outer.through(piece)
+    if cursor.is_nowhere() { continue }
     if piece.rule is :nest(_, inner) {
-      record = without_named(inner, record, names)
+      record = without_named(inner, record, cursor)
     } else if piece.rule is :link(source, :parcels(matching)) {
       var items = List<Value>()
-      for (key, parcel) in parcels.keyed(field_paths.find(record, source), matching.customer_key) {
-        inside = names.at_parcel(key)
+      list = field_paths.find(record, source)
+      for (key, parcel) in parcels.skipping_unkeyed(list, matching.customer_key) {
+        inside = cursor.at_parcel(key)
         if inside.position() is none {
           items.push(:record(without_named(matching.pieces, parcel, inside)))
         }
@@ -246,7 +247,7 @@ fn note_removals(
     if not moves.keeps(wanted, key) {
       leaving = moves.left.at_parcel(key)
       action = Action.remove_parcel(without_named(matching.pieces, parcel, leaving))
-      changes.push(spot.change(action, waits_for_moves: not leaving.is_empty()))
+      changes.push(spot.change(action, waits_for_moves: not leaving.is_nowhere()))
     }
   }
 }
@@ -256,7 +257,9 @@ fn note_rekeys(wanted: Parcels, moves: Moves, spot: Spot, edit changes: List<Cha
   claim notes_parcels(old changes, changes, true, true)
 
   for key, _ in wanted {
-    if moves.origin(key) is some(origin) and origin.key != key and not moves.changes_list(key) {
+    if moves.named_origin(key) is some(origin)
+        and origin.key != key
+        and not moves.changes_list(key) {
       changes.push(spot.change(:rekey(origin.place, key)))
     }
   }
@@ -275,6 +278,6 @@ fn is_reordered(originals: Parcels, wanted: Parcels, moves: Moves, spot: Spot) -
 
 // Where the edited parcel with this key was in this list, unless it's new or comes from another.
 fn old_position(originals: Parcels, key: Scalar, moves: Moves) -> Int? {
-  if moves.original(originals, key) is none or moves.changes_list(key) { return none }
-  originals.position(moves.origin(key)?.key else key)
+  if moves.merge_base(originals, key) is none or moves.changes_list(key) { return none }
+  originals.position(moves.named_origin(key)?.key else key)
 }

@@ -70,7 +70,7 @@ spec fn merged_has_no(
   item: Value,
 ) -> Bool {
   :record(parcel) = item else return false
-  original = moves.original(originals, key)
+  original = moves.merge_base(originals, key)
   (event == :loss or original is not none)
     and has_no(event, matching.pieces, moves.at_parcel(key), original else Record {}, parcel)
 }
@@ -104,8 +104,8 @@ proof fn finds_original(
   originals: Parcels,
   key_path: [Text],
 ) {
-  require parcels.are_listed(originals, was, key_path)
-  claim identical(original_of(key, moves, was, key_path), moves.original(originals, key))
+  require parcels.are_parcels_of(originals, was, key_path)
+  claim identical(original_of(key, moves, was, key_path), moves.merge_base(originals, key))
 }
 
 // What holds of each merged parcel and its original holds of the two lists.
@@ -118,7 +118,7 @@ proof fn compare_lists(
   now: [Value],
   wanted: Parcels,
 ) {
-  require parcels.are_listed(originals, was, matching.customer_key), now.size == wanted.size
+  require parcels.are_parcels_of(originals, was, matching.customer_key), now.size == wanted.size
   require every i, item in now { key_in(item, matching.customer_key) == wanted.key_at(i) }
   claim list_has_no(event, matching, moves, was, now)
     == ((event == :gain or every key, _ in originals { moves.keeps(wanted, key) })

@@ -137,7 +137,7 @@ fn map_parcels(matching: Matching, list: Value, place: Place, edit steps: List<S
     if lists_match(matching, list, wanted) { succeeds and alike(result, wanted) }
   }
 
-  originals = parcels.by_key(list, matching.customer_key) catch e {
+  originals = parcels.by_key_or_fail(list, matching.customer_key) catch e {
     fail Misfit { place, reason: e.reason }
   }
 

@@ -96,7 +96,7 @@ pub spec fn items_of(list: Value?) -> [Value] {
 // A parcel's original is the one that a move names. Failing that, it's the one with the same key in
 // its parent's original, unless a move has taken that.
 pub spec fn original_of(key: Scalar, moves: Moves, items: [Value], key_path: [Text]) -> Record? {
-  if moves.origin(key) is some(origin) { return origin.parcel }
+  if moves.named_origin(key) is some(origin) { return origin.parcel }
   found = items.first_where(item => key_in(item, key_path) == key)
   if found is some(:record(original)) and not moves.takes(key) { original } else { none }
 }

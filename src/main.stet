@@ -6,8 +6,8 @@ import ./backward { Change, Refusal }
 import ./forward { Misfit, Step }
 import ./mappings { Clash, Mapping }
 import ./move_syntax
-import ./moves { BadMove }
-import ./names { Pairing }
+import ./moves { BadMoveLine }
+import ./names { MoveLine }
 import ./reading
 import ./reports
 import ./shipments
@@ -89,10 +89,10 @@ fn run(options: Options) {
   }
 
   // Replacing a parcel is allowed just if the agent asked for it, and moves only come from a file.
-  claim before shipments.correct(_, _, _, is_allowed, pairings) {
+  claim before shipments.correct(_, _, _, is_allowed, move_lines) {
     options.command is :backward(_, _, _, flags)
       and is_allowed == flags.allow_replace
-      and (flags.moves is not none or pairings.is_empty())
+      and (flags.moves is not none or move_lines.is_empty())
   }
 
   // A run whose report couldn't be written doesn't pass for a success.
@@ -127,15 +127,15 @@ fn run_forward(mapping: Mapping, original: cli.File) -> Output {
 
 fn run_backward(mapping: Mapping, original: cli.File, edited: Record, flags: Backward) -> Output {
   text = load_text(original)
-  pairings: List<Pairing> = if flags.moves is some(file) { load_moves(file) } else { [] }
-  correction = shipments.correct(mapping, text, edited, flags.allow_replace, pairings) catch e {
+  move_lines: List<MoveLine> = if flags.moves is some(file) { load_moves(file) } else { [] }
+  correction = shipments.correct(mapping, text, edited, flags.allow_replace, move_lines) catch e {
     fail match e {
       scan.ParseError(error) => syntax_error(original, error)
       Misfit(misfit) => misfit_error(original, misfit)
       Refusal(refusal) => Failure.refused(reports.refusal_line(refusal))
-      BadMove(bad) => {
+      BadMoveLine(bad) => {
         file = flags.moves else panic("only a file of moves has lines to refuse")
-        Failure.refused("{file.text()}:{bad.line}: {bad.reason}")
+        Failure.refused("{file.text()}:{bad.number}: {bad.reason}")
       }
     }
   }
@@ -153,7 +153,7 @@ fn load_mapping(file: cli.File) -> Mapping {
   }
 }
 
-fn load_moves(file: cli.File) -> List<Pairing> {
+fn load_moves(file: cli.File) -> List<MoveLine> {
   text = load_text(file)
   move_syntax.parse(text) catch error { fail syntax_error(file, error) }
 }

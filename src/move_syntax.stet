@@ -1,31 +1,34 @@
 // Parses a file of moves, which README.md describes.
 import scan { Scanner }
-import ./names { Name, Pairing }
+import ./names { MoveLine, Name }
 import ./reading
 import ./syntax
 
-pub fn parse(as_saved: Str) -> List<Pairing> fails scan.ParseError {
+pub fn parse(as_saved: Str) -> List<MoveLine> fails scan.ParseError {
   text = syntax.with_lf_endings(as_saved)
-  var pairings = List<Pairing>()
+  var lines = List<MoveLine>()
   for index, content in text.split('\n').list() {
-    line = index + 1
+    number = index + 1
     var input = scan.new(content, syntax.comments)
-    if line == 1 { _ = input.eat(reading.byte_order_mark) }
+    if number == 1 { _ = input.eat(reading.byte_order_mark) }
     if input.skip_to_token() is none { continue }
-    pairing = read_pairing(edit input, line) catch error { fail scan.ParseError { ..error, line } }
-    pairings.push(pairing)
+    line = read_line(edit input, number) catch error {
+      fail scan.ParseError { ..error, line: number }
+    }
+
+    lines.push(line)
   }
 
-  pairings
+  lines
 }
 
 // NAME -> NAME
-fn read_pairing(edit input: Scanner, line: Int) -> Pairing {
+fn read_line(edit input: Scanner, number: Int) -> MoveLine {
   left = read_parcel_name(edit input)
   input.expect_token("->")
   right = read_parcel_name(edit input)
   if input.skip_to_token() is not none { fail input.error("expected the end of the line") }
-  Pairing { line, left, right }
+  MoveLine { number, left, right }
 }
 
 // Fields with dots between them. A list has [KEY=VALUE] after it, and the last field is a list.

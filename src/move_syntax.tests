@@ -16,14 +16,14 @@ test "a name has nests, lists and keys, as a report writes them" {
     `"a b".c[d="] -> #\u007f"].e["f.g"=-1.0]->h[i=2]`,
     ` "a b" . "c" [ d = "] -> #\u007f" ] . e["f.g"=-1.0] -> h[i=2]  # Relabeled.`,
   )
-  expect parse(text) == [Pairing { line: 1, left, right }]
+  expect parse(text) == [MoveLine { number: 1, left, right }]
 }
 
 test "comments, blank lines and line endings are as in a mapping" {
   (first, second) = (each("\n", "\r\n", "\r"), each("\n", "\r\n", "\r"))
   text = each("", "\u{feff}")
     + "# a[b=0] -> a[b=0]{first}a[b=1] -> a[b=2] # \"{second} \t{first}a[b=2] -> a[b=1]"
-  expect parse(text + each("", second)).map(pairing => pairing.line) == [2, 4]
+  expect parse(text + each("", second)).map(line => line.number) == [2, 4]
   expect problem("{text}{second}  ?") == "5:3: expected a field's name"
 }
 

@@ -17,9 +17,9 @@ const sent = `
 // Returns how `resolve` refuses these lines.
 fn problem(lines: [Text]) -> Text {
   (customer, edited) = (read_document(original).record, read_document(sent).record)
-  pairings = move_syntax.parse(lines.join("\n"))
-  _ = resolve(syntax.parse(mapping), customer, edited.fields, pairings) catch BadMove(e) {
-    return "{e.line}: {e.reason}"
+  move_lines = move_syntax.parse(lines.join("\n"))
+  _ = resolve(syntax.parse(mapping), customer, edited.fields, move_lines) catch BadMoveLine(e) {
+    return "{e.number}: {e.reason}"
   }
 
   "none"
@@ -27,15 +27,15 @@ fn problem(lines: [Text]) -> Text {
 
 // Returns how a whole correction refuses these lines, when the record comes back as it was sent.
 fn unedited_problem(lines: [Text]) -> Text {
-  (unedited, pairings) = (read_document(sent).record, move_syntax.parse(lines.join("\n")))
+  (unedited, move_lines) = (read_document(sent).record, move_syntax.parse(lines.join("\n")))
   _ = shipments.correct(
     syntax.parse(mapping),
     original,
     unedited,
     false,
-    pairings,
-  ) catch BadMove(e) {
-    return "{e.line}: {e.reason}"
+    move_lines,
+  ) catch BadMoveLine(e) {
+    return "{e.number}: {e.reason}"
   }
 
   "none"

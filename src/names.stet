@@ -8,17 +8,17 @@ pub type Name = List<Part>
 
 // A line of a file of moves. It names a parcel in the record that forward makes, and then the same
 // parcel in the edited record.
-pub data Pairing { line: Int, left: Name, right: Name }
+pub data MoveLine { number: Int, left: Name, right: Name }
 
-// A spot in a record, and the names that lead to it or through it. It's walked alongside the
-// record, so that no name has to be built for a parcel that isn't named.
-pub type Names { tree: Frozen<Tree>, node: Size? }
+// A spot in the tree of the names on one side of the lines. It's moved along as a record is walked,
+// so that no name has to be built for a parcel that isn't named.
+pub type NameCursor { tree: Frozen<Tree>, node: Size? }
 
 // Node 0 is the top of the record. For each node where a name ends, `positions` has its position.
 data Tree { branches: Map<(Size, Part), Size> = Map(), positions: Map<Size, Size> = Map() }
 
 // A name that's repeated gets its first position.
-pub fn Names.new(names: [Name]) -> Names {
+pub fn NameCursor.at_top(names: [Name]) -> NameCursor {
   var tree = Tree {}
   for position, name in names {
     var node: Size = 0
@@ -30,18 +30,18 @@ pub fn Names.new(names: [Name]) -> Names {
     if not tree.positions.has(node) { tree.positions[node] = position }
   }
 
-  Names { tree: Frozen.of(tree), node: 0 }
+  NameCursor { tree: Frozen.of(tree), node: 0 }
 }
 
 // Whether no name leads here.
-pub fn Names.is_empty(self) -> Bool { @node is none }
+pub fn NameCursor.is_nowhere(self) -> Bool { @node is none }
 
-pub fn Names.nowhere(self) -> Names { Names { tree: @tree, node: none } }
+pub fn NameCursor.nowhere(self) -> NameCursor { NameCursor { tree: @tree, node: none } }
 
 // The position of the name that ends just here.
-pub fn Names.position(self) -> Size? { @tree.positions.get(try @node) }
+pub fn NameCursor.position(self) -> Size? { @tree.positions.get(try @node) }
 
-pub fn Names.through(self, piece: Piece) -> Names {
+pub fn NameCursor.through(self, piece: Piece) -> NameCursor {
   match piece.rule {
     :nest(target, _) => @after(:nest(target))
     :link(_, :parcels(matching)) => @after(:list(matching.target, matching.carrier_key))
@@ -49,9 +49,9 @@ pub fn Names.through(self, piece: Piece) -> Names {
   }
 }
 
-pub fn Names.at_parcel(self, key: Scalar) -> Names { @after(:key(key)) }
+pub fn NameCursor.at_parcel(self, key: Scalar) -> NameCursor { @after(:key(key)) }
 
-fn Names.after(self, take part: Part) -> Names {
+fn NameCursor.after(self, take part: Part) -> NameCursor {
   node = @node else return self
-  Names { tree: @tree, node: @tree.branches.get((node, part)) }
+  NameCursor { tree: @tree, node: @tree.branches.get((node, part)) }
 }

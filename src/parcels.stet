@@ -26,23 +26,23 @@ pub spec fn are_keyed(items: [Value], key_path: [Text]) -> Bool {
   }
 }
 
-pub spec fn are_listed(parcels: Parcels, items: [Value], key_path: [Text]) -> Bool {
+pub spec fn are_parcels_of(parcels: Parcels, items: [Value], key_path: [Text]) -> Bool {
   parcels.size == items.size and every i in 0..items.size {
     identical(items[i], :record(parcels.value_at(i)))
       and key_in(items[i], key_path) == parcels.key_at(i)
   }
 }
 
-pub fn by_key(list: Value, key_path: FieldPath) -> Parcels {
+pub fn by_key_or_fail(list: Value, key_path: FieldPath) -> Parcels {
   claim succeeds == (list is :list(items, _) and are_keyed(items, key_path))
   claim if succeeds {
-    list is :list(items, _) and are_listed(result, items, key_path)
+    list is :list(items, _) and are_parcels_of(result, items, key_path)
   }
 
   :list(items, _) = list else fail BadList { reason: "it isn't a list" }
   var parcels: Parcels = Map()
   for index, item in items {
-    invariant are_listed(parcels, items[..index], key_path)
+    invariant are_parcels_of(parcels, items[..index], key_path)
 
     :record(parcel) = item else fail BadList { reason: "parcel {index + 1} isn't a record" }
     key = key_of(parcel, key_path) else fail BadList {
@@ -59,8 +59,8 @@ pub fn by_key(list: Value, key_path: FieldPath) -> Parcels {
   parcels
 }
 
-// The parcels that a name could find. If anything else is there, it's left for `by_key` to refuse.
-pub fn keyed(list: read Value?, key_path: FieldPath) -> List<(Scalar, read Record)> {
+// The parcels that a name could find. Anything else is left for `by_key_or_fail` to refuse.
+pub fn skipping_unkeyed(list: read Value?, key_path: FieldPath) -> List<(Scalar, read Record)> {
   from list
 
   some(:list(items, _)) = list else return []

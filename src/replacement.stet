@@ -59,7 +59,7 @@ pub spec fn list_has_no(
 pub spec fn is_kept(matching: Matching, moves: Moves, original: Value, now: [Value]) -> Bool {
   key = key_in(original, matching.customer_key) else return false
   moves.takes(key)
-    or (moves.origin(key) is none
+    or (moves.named_origin(key) is none
       and any item in now { key_in(item, matching.customer_key) == key })
 }
 

@@ -85,9 +85,9 @@ pub fn any_case(edit rng: Rng) -> Case {
 }
 
 pub fn Case.correct(self, allow_replace: Bool = true) -> Correction {
-  pairings = move_syntax.parse(@lines.map((right, left) => "{left} -> {right}").join("\n"))
+  move_lines = move_syntax.parse(@lines.map((right, left) => "{left} -> {right}").join("\n"))
   edited = @sample.carrier_record(@wish)
-  shipments.correct(@sample.mapping, @sample.original, edited, allow_replace, pairings)
+  shipments.correct(@sample.mapping, @sample.original, edited, allow_replace, move_lines)
 }
 
 // For the label of each edited parcel that isn't new, this has the label of its original.

@@ -3,8 +3,8 @@ import ./backward { Change, Merged, Refusal }
 import ./forward { Mapped, Misfit }
 import ./hidden { keeps_hidden }
 import ./mappings { Mapping }
-import ./moves { BadMove, Moves, Resolved, resolve }
-import ./names { Pairing }
+import ./moves { BadMoveLine, Moves, Resolved, resolve }
+import ./names { MoveLine }
 import ./places { Place }
 import ./reading { Document, read_document }
 import ./replacement { replaces_parcel }
@@ -57,7 +57,7 @@ pub fn correct(
   original: Str,
   edited: Record,
   allow_replace: Bool = false,
-  pairings: [Pairing] = [],
+  move_lines: [MoveLine] = [],
 ) -> Correction {
   // The mapping finds something in the original, or `map_record` would fail.
   claim if succeeds { map_record(mapping, read_document(original).record) succeeds }
@@ -75,7 +75,7 @@ pub fn correct(
     if succeeds {
       result.text == original and result.changes.is_empty()
     } else {
-      not pairings.is_empty()
+      not move_lines.is_empty()
     }
   }
 
@@ -83,7 +83,7 @@ pub fn correct(
   // field. That record hasn't both lost a parcel and gained one, unless that's allowed.
   claim if succeeds and result.text != original {
     was = read_document(original).record
-    moves = resolve(mapping, was, edited.fields, pairings).moves
+    moves = resolve(mapping, was, edited.fields, move_lines).moves
     any merged: Record {
       alike_fields(read_document(result.text).record.fields, merged.fields)
         and keeps_hidden(mapping.pieces, moves, was, merged)
@@ -94,7 +94,8 @@ pub fn correct(
   document = read_document(original)
   is_unedited = are_same_fields(map_record(mapping, document.record).carrier, edited.fields)
   refuse_empty(edited)
-  Resolved { moves, first_relocation } = resolve(mapping, document.record, edited.fields, pairings)
+  Resolved { moves, first_relocation } =
+    resolve(mapping, document.record, edited.fields, move_lines)
   if is_unedited {
     refuse_relocation(first_relocation)
     return Correction { text: original, changes: [] }
@@ -111,20 +112,20 @@ pub proof fn only_replacement_needs_allowing(
   mapping: Mapping,
   original: Str,
   edited: Record,
-  pairings: [Pairing],
+  move_lines: [MoveLine],
 ) {
   claim if correct(
     mapping,
     original,
     edited,
     allow_replace: true,
-    pairings: pairings,
+    move_lines: move_lines,
   ) returns allowed
       and read_document(original) returns was
-      and resolve(mapping, was.record, edited.fields, pairings) returns resolved
+      and resolve(mapping, was.record, edited.fields, move_lines) returns resolved
       and merge(mapping, was, edited, resolved.moves) returns draft
       and not replaces_parcel(mapping.pieces, resolved.moves, was.record, draft.corrected.record) {
-    correct(mapping, original, edited, allow_replace: false, pairings: pairings).text
+    correct(mapping, original, edited, allow_replace: false, move_lines: move_lines).text
       == allowed.text
   }
 }
@@ -176,8 +177,11 @@ fn refuse_empty(edited: Record) {
 
 // An unedited record has to give the original, so no line may rekey or move a parcel in it.
 fn refuse_relocation(first_relocation: Int?) {
-  line = first_relocation else return
-  fail BadMove { line, reason: "this would rekey or move a parcel, but the record is unedited" }
+  number = first_relocation else return
+  fail BadMoveLine {
+    number,
+    reason: "this would rekey or move a parcel, but the record is unedited",
+  }
 }
 
 // Unless a move names it, a parcel with a new key, or in another list, looks like a removal and an

@@ -41,11 +41,11 @@ spec fn is_index(
   count: Int,
 ) -> Bool {
   every translation: Scalar {
-    are_listed(index.get(translation), codes_for(translations, count, translation))
+    has_just(index.get(translation), codes_for(translations, count, translation))
   }
 }
 
-spec fn are_listed(synonyms: Synonyms?, codes: [Scalar]) -> Bool {
+spec fn has_just(synonyms: Synonyms?, codes: [Scalar]) -> Bool {
   if synonyms is some(found) { found.value == codes and codes.size > 0 } else { codes.size == 0 }
 }
 
