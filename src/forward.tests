@@ -2,6 +2,7 @@ import json { Tree }
 import random
 import ./reading { read_document }
 import ./reports
+import ./sample_wording { Wording }
 import ./samples { Shape, any_sample, tree }
 import ./syntax
 import ./writing
@@ -73,29 +74,22 @@ test "match maps each parcel, if their keys tell them apart" {
   }
 }
 
-// The report that's true of `sent`, a record of the carrier's. Each prefix leads up to that record.
-fn true_report(
-  shapes: [Shape],
-  sent: Tree,
-  source_prefix: Str,
-  target_prefix: Str,
-  piece_prefix: Str,
-) -> List<Text> {
+// The report that's true of `sent`, which is the carrier's record at `outer`.
+fn true_report(shapes: [Shape], sent: Tree, outer: Wording) -> List<Text> {
   var lines = List<Text>()
   for shape in shapes {
-    source = source_prefix + field_paths.path_text(shape.source)
-    (target, pieces) = ("{target_prefix}x{shape.line}", piece_prefix + shape.title())
+    here = outer.through(shape)
+    (source, pieces) = (here.customer, here.pieces)
     value: Tree = sent.get("x{shape.line}") else tree(`{}`)
     if shape.kind is :nest(inner) {
-      inside: Text = if shape.source.is_empty() { source } else { "{source}." }
-      lines += true_report(inner, value, inside, "{target}.", "{pieces} > ")
+      lines += true_report(inner, value, here)
       continue
     }
 
     var made = List<Text>(), missing = List<Text>()
     for name in shape.targets() {
       edit names = if sent.get(name) is none { missing } else { made }
-      names.push(target_prefix + name)
+      names.push(outer.carrier_field(name))
     }
 
     if not made.is_empty() { lines.push("{source} -> {made.join(" + ")}, by {pieces}") }
@@ -106,10 +100,10 @@ fn true_report(
 
     if shape.kind is :parcels(key_path, inner) and value is :list(items) {
       for item in items {
-        (id, key) = (key_path.join("."), (item.get("code") else panic("a parcel has a key")).json())
-        (box, parcel) = ("{source}[{id}={key}].", "{target}[code={key}].")
-        lines.push("{box}{id} -> {parcel}code, by {pieces} > rename (line {shape.line})")
-        lines += true_report(inner, item, box, parcel, "{pieces} > ")
+        parcel = here.at_parcel(key_path, item.get("code") else panic("a parcel has a key"))
+        (id, code) = (parcel.customer_field(key_path), parcel.carrier_field("code"))
+        lines.push("{id} -> {code}, by {pieces} > rename (line {shape.line})")
+        lines += true_report(inner, item, parcel)
       }
     }
   }
@@ -121,6 +115,6 @@ test "under any mapping, the report names a field as made just if the carrier ge
   var rng = random.new(seed)
   sample = any_sample(edit rng)
   Mapped { carrier, steps } = run(sample.mapping, read_document(sample.original).record)
-  expect steps.flat_map(reports.step_lines)
-    == true_report(sample.shapes, tree(writing.indented(carrier)), "", "", "")
+  lines = true_report(sample.shapes, tree(writing.indented(carrier)), Wording {})
+  expect reports.printable(steps.flat_map(reports.step_lines)) == lines.join("\n") + "\n"
 }

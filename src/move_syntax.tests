@@ -14,6 +14,7 @@ test "a name has nests, lists and keys, as a report writes them" {
   right: Name = [:list("h", "i"), :key(:number("2"))]
   text = each(
     `"a b".c[d="] -> #\u007f"].e["f.g"=-1.0]->h[i=2]`,
+    `"a b".c[d="] -> #DEL"].e["f.g"=-1.0]->h[i=2]`.replace("DEL", "\u{7f}"),  // with no escape
     ` "a b" . "c" [ d = "] -> #\u007f" ] . e["f.g"=-1.0] -> h[i=2]  # Relabeled.`,
   )
   expect parse(text) == [MoveLine { number: 1, left, right }]

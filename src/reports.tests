@@ -5,6 +5,7 @@ import random
 import scan { Scanner }
 import ./reading
 import ./sample_moves { any_case, parcels_in }
+import ./sample_wording { Wording }
 import ./samples { Sample, Shape, any_sample, get, tree }
 import ./shipments { Correction }
 
@@ -173,7 +174,7 @@ fn relocate(edit record: Tree, shapes: [Shape], line: Str) -> List<Hop> {
     route = parcel.address.route.map(step => step[..])
     var item = record.edit_at(route, found => copy found) else panic("a route leads to its parcel")
     some(:text(name)) = item.remove(tag) else continue
-    (list, old_key) = list_and_key(parcel.address.customer)
+    (list, old_key) = list_and_key(parcel.address.wording.customer)
     key_path = parcel.key_path.map(step => step[..])
     if line.strip_prefix("  rekey {name} as ") is some(key) and tree(key) != old_key {
       _ = item.put_at(key_path, tree(key))
@@ -210,29 +211,30 @@ fn pieces_for(shapes: [Shape], name: Str) -> List<Shape> {
 // The line that has to follow an instruction.
 fn credit(shapes: [Shape], hops: [Hop]) -> Text {
   some(:field(name)) = hops.last() else panic("a place ends in a field")
-  var keys = hops.filter_map(hop => if hop is :parcel(_, key) { key.json() } else { none })
-  var outer = "", fields = "", names = List<Text>()
+  var keys: List<Tree> =
+    hops.filter_map(hop => if hop is :parcel(_, key) { copy key } else { none })
+  var here = Wording {}
   for shape in pieces_for(shapes, name) {
-    fields = shape.targets().map(target => outer + target).join(" + ")
-    is_in_parcel = shape.kind is :parcels(_, _) and not keys.is_empty()
-    outer = if is_in_parcel { "{fields}[code={keys.remove(0)}]." } else { "{fields}." }
-    names.push(shape.title())
+    here = here.through(shape)
+    if shape.kind is :parcels(key_path, _) and not keys.is_empty() {
+      here = here.at_parcel(key_path, keys.remove(0))
+    }
   }
 
-  "    for {fields}, by {names.join(" > ")}".replace("\u{7f}", `\u007f`)
+  "    for {here.carrier}, by {here.pieces}"
 }
 
 // The lines for the codes that were chosen in going from one record to the other. In the samples'
 // table, 1 and 2 share a translation, so that's each 1 that wasn't there before.
-fn guesses(shapes: [Shape], outer: Str, was: Tree?, now: Tree) -> List<Text> {
+fn guesses(shapes: [Shape], outer: Wording, was: Tree?, now: Tree) -> List<Text> {
   var lines = List<Text>()
   for shape in shapes {
     before: Tree? = if was is some(record) { get(record, shape.source) } else { none }
     after = get(now, shape.source) else continue
-    field = outer + shape.source.map(name => ".{field_paths.name_text(name)}").join("")
+    field = outer.through(shape)
     match shape.kind {
       :translate(_) if after == tree("1") and before != after => {
-        lines.push("    chose 1 for {field.trim_prefix(".")}, which could also be 2")
+        lines.push("    chose 1 for {field.customer}, which could also be 2")
       }
       :nest(inner) => lines += guesses(inner, field, before, after)
       :parcels(key_path, inner) if after is :list(parcels) => for parcel in parcels {
@@ -241,8 +243,7 @@ fn guesses(shapes: [Shape], outer: Str, was: Tree?, now: Tree) -> List<Text> {
         original: Tree? = originals.first_where(
           item => get(item, key_path) == key and item.get(tag) == parcel.get(tag)
         )
-        label = "{field}[{key_path.join(".")}={key.json()}]".replace("\u{7f}", `\u007f`)
-        lines += guesses(inner, label, original, parcel)
+        lines += guesses(inner, field.at_parcel(key_path, key), original, parcel)
       }
       else => {}
     }
@@ -272,7 +273,7 @@ fn check_report(sample: Sample, correction: Correction) {
   var record = tree(sample.original)
   for parcel in parcels_in(sample.shapes, record) {
     route = parcel.address.route + [tag]
-    expect record.put_at(route.map(step => step[..]), :text(parcel.address.customer))
+    expect record.put_at(route.map(step => step[..]), :text(parcel.address.wording.customer))
   }
 
   for entry in entries {
@@ -285,7 +286,7 @@ fn check_report(sample: Sample, correction: Correction) {
     Instruction { hops, task } = read_instruction(entry[0])
     next = followed(record, hops, task) else panic("a record stays a record")
     expect entry[1] == credit(sample.shapes, hops)
-    expect entry[2..] == guesses(sample.shapes, "", record, next)
+    expect entry[2..] == guesses(sample.shapes, Wording {}, record, next)
     record = next
   }
 

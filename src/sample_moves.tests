@@ -1,17 +1,16 @@
 // Random edits with random moves, and a model of which parcel is which.
 import json { Tree }
 import random { Rng }
-import ./field_paths { name_text }
 import ./move_syntax
+import ./sample_wording { Wording }
 import ./samples { Sample, Shape, any_sample, get, tree }
 import ./shipments { Correction }
 
 // Where something is in a customer's record, in each of the ways that the tests need.
 pub data Address {
-  carrier: Text = "",
-  customer: Text = "",
-  label: Text = "",        // as in an inventory
-  route: List<Text> = [],  // as a Tree's `edit_at` takes it
+  wording: Wording = Wording {},  // as in a report, or a file of moves
+  label: Text = "",               // as in an inventory
+  route: List<Text> = [],         // as a Tree's `edit_at` takes it
 }
 
 // `line` is its match's. `parent` is the carrier's name for the parcel that it's in, or is empty.
@@ -27,10 +26,8 @@ pub fn parcels_in(
   var found = List<Parcel>()
   for shape in shapes {
     value = get(record, shape.source) else continue
-    fields = shape.source.map(name => ".{name_text(name)}").join("")
     here = Address {
-      carrier: "{outer.carrier}.x{shape.line}".trim_prefix("."),
-      customer: "{outer.customer}{fields}".trim_prefix("."),
+      wording: outer.wording.through(shape),
       label: outer.label,
       route: outer.route + shape.source,
     }
@@ -38,16 +35,15 @@ pub fn parcels_in(
     match shape.kind {
       :nest(inner) => found += parcels_in(inner, value, here, parent)
       :parcels(key_path, inner) if value is :list(items) => for index, item in items {
-        key = (get(item, key_path) else panic("a parcel has a key")).json()
+        key = get(item, key_path) else panic("a parcel has a key")
         address = Address {
-          carrier: "{here.carrier}[code={key}]",
-          customer: "{here.customer}[{key_path.join(".")}={key}]".replace("\u{7f}", `\u007f`),
-          label: "{here.label}/list{shape.line}[{key}]",
+          wording: here.wording.at_parcel(key_path, key),
+          label: "{here.label}/list{shape.line}[{key.json()}]",
           route: here.route + ["{index}"],
         }
 
         found.push(Parcel { address, parent, line: shape.line, key_path })
-        found += parcels_in(inner, item, address, address.carrier)
+        found += parcels_in(inner, item, address, address.wording.carrier)
       }
       else => {}
     }
@@ -76,7 +72,7 @@ pub fn any_case(edit rng: Rng) -> Case {
     for parcel in edited {
       if rng.below(rarity) > 0 { continue }
       at = originals.find_where(original => original.line == parcel.line) else continue
-      lines[parcel.address.carrier] = originals.remove(at).address.carrier
+      lines[parcel.address.wording.carrier] = originals.remove(at).address.wording.carrier
     }
 
     is_edited = Case { sample, wish, lines: Map() }.correct().text != sample.original
@@ -95,7 +91,7 @@ pub fn Case.model(self) -> Map<Text, Text> {
   originals = parcels_in(@sample.shapes, tree(@sample.original))
   var sources: Map<Text, Text> = Map.of_pairs([("", "")]), labels = Map<Text, Text>()
   for parcel in parcels_in(@sample.shapes, @wish) {
-    name = parcel.address.carrier
+    name = parcel.address.wording.carrier
     source: Text = if @lines.get(name) is some(left) {
       left
     } else {
@@ -105,7 +101,7 @@ pub fn Case.model(self) -> Map<Text, Text> {
       by_key
     }
 
-    original = originals.first_where(other => other.address.carrier == source) else continue
+    original = originals.first_where(other => other.address.wording.carrier == source) else continue
     sources[name] = source
     labels[parcel.address.label] = original.address.label
   }
