@@ -216,6 +216,25 @@ test "under any mapping, an original or an edit is turned away just if it has no
   }
 }
 
+// Each hidden field has to be in the text just as the original wrote it.
+fn check_hidden_spelling(text: Str, fields: [samples.Unmapped]) {
+  for field in fields {
+    name = field.path.last() else panic("a field has a name")
+    if name.starts_with("h") { expect text.contains(samples.hidden_field_text(name)) }
+  }
+}
+
+// The edit has to be accepted with --allow-replace. Without it, it's refused or comes out the same.
+fn check_allow_replace(case: Case, is_needed: Bool) {
+  allowed = case.correct(allow_replace: true)
+  if is_needed {
+    outcome = case.correct(allow_replace: false).text catch Refusal(e) { e.reason }
+    expect outcome.starts_with("one parcel is removed and another added")
+  } else {
+    expect case.correct(allow_replace: false) == allowed
+  }
+}
+
 test "under any mapping, the printed text has each parcel's own hidden fields, as they were written" (
   seed: u64,
 ) {
@@ -229,10 +248,7 @@ test "under any mapping, the printed text has each parcel's own hidden fields, a
   expect now.parcels == inventory(wish).parcels
   expect now.unmapped
     == was.unmapped.filter(field => field.owner.is_empty() or now.parcels.has(field.owner))
-  for field in now.unmapped {
-    name = try field.path.last()
-    if name.starts_with("h") { expect text.contains(samples.hidden_field_text(name)) }
-  }
+  check_hidden_spelling(text, now.unmapped)
 }
 
 test "under any mapping, just an edit that both removes and adds parcels needs to be allowed" (
@@ -242,16 +258,9 @@ test "under any mapping, just an edit that both removes and adds parcels needs t
     var rng = random.new(seed)
     sample = any_sample(edit rng)
     wish = sample.any_wish(edit rng, samples.Freedom { may_add, may_remove })
-    edited = sample.carrier_record(wish)
-    allowed = correct(sample.mapping, sample.original, edited, allow_replace: true)
-
     (was, now) = (inventory(tree(sample.original)).parcels, inventory(wish).parcels)
-    if was.has_all(now) or now.has_all(was) {
-      expect correct(sample.mapping, sample.original, edited) == allowed
-    } else {
-      outcome = correct(sample.mapping, sample.original, edited).text catch Refusal(e) { e.reason }
-      expect outcome.starts_with("one parcel is removed and another added")
-    }
+    case = Case { sample, wish, lines: Map() }
+    check_allow_replace(case, is_needed: not was.has_all(now) and not now.has_all(was))
   }
 }
 
@@ -273,10 +282,7 @@ test "under any moves, each parcel has just the hidden fields of its own origina
   }
 
   expect now.unmapped == kept.sorted_by(field => (field.owner[..], field.path[..]))
-  for field in now.unmapped {
-    name = try field.path.last()
-    if name.starts_with("h") { expect text.contains(samples.hidden_field_text(name)) }
-  }
+  check_hidden_spelling(text, now.unmapped)
 }
 
 test "under any moves, a rekeyed or moved parcel counts as neither removed nor added" (seed: u64) {
@@ -284,12 +290,7 @@ test "under any moves, a rekeyed or moved parcel counts as neither removed nor a
   case = any_case(edit rng)
   (was, now) = (inventory(tree(case.sample.original)).parcels, inventory(case.wish).parcels)
   kept = case.model().size
-  if kept == was.size or kept == now.size {
-    expect case.correct(allow_replace: false) == case.correct()
-  } else {
-    outcome = case.correct(allow_replace: false).text catch Refusal(e) { e.reason }
-    expect outcome.starts_with("one parcel is removed and another added")
-  }
+  check_allow_replace(case, is_needed: kept != was.size and kept != now.size)
 }
 
 test "the order of the moves never matters" (seed: u64) {
