@@ -64,7 +64,8 @@ pub fn correct(
 
   // It finds something in the corrected text too, and that's just the edited record.
   claim if succeeds {
-    map_record(mapping, read_document(result.text).record) returns sent
+    read_document(result.text) returns now
+      and map_record(mapping, now.record) returns sent
       and alike_fields(sent.carrier, edited.fields)
   }
 
@@ -142,11 +143,14 @@ fn merge(mapping: Mapping, take original: Document, take edited: Record, moves: 
 
 // Reading and writing JSON aren't proved, so this checks the very text that will be printed.
 fn checked_text(mapping: Mapping, take corrected: Document, edited: Record) -> Text {
+  claim read_document(result) returns now
+    and alike_fields(now.record.fields, (old corrected).record.fields)
+    and map_record(mapping, now.record) returns sent
+    and alike_fields(sent.carrier, edited.fields)
+
   text = writing.document_text(corrected)
   printed = read_back(text, corrected.record)
-  again = forward.run(mapping, printed) catch _ {
-    panic("a correction doesn't fit its own mapping")
-  }
+  again = map_record(mapping, printed) catch _ { panic("a correction doesn't fit its own mapping") }
 
   if not are_same_fields(again.carrier, edited.fields) {
     panic("a correction doesn't map forward to the edited record")
