@@ -49,8 +49,10 @@ fn merge_list(
     finds_original(wanted.key_at(i), moves, items_of(was), originals, matching.customer_key)
   }
 
-  // So what's been noted for each parcel adds up to the whole list's losses and gains.
+  // So what's been noted for each parcel adds up to the whole list's losses.
   proof compare_lists(:loss, matching, moves, items_of(was), originals, items, wanted)
+
+  // The same goes for its gains.
   proof compare_lists(:gain, matching, moves, items_of(was), originals, items, wanted)
 
   if is_reordered(originals, wanted, moves, spot) {

@@ -15,12 +15,17 @@ pub data Correction { text: Text, changes: List<Change> }
 
 // Makes the carrier's record, as forward prints it.
 pub fn convert(mapping: Mapping, original: Str) -> Mapped {
-  // The carrier never gets an empty record. Any other is sent, unless it's too deep to come back.
+  // The carrier never gets an empty record, and gets the one that `correct` compares an edit with.
   claim if succeeds { not result.carrier.is_empty() }
+  claim if succeeds {
+    identical(result, map_record(mapping, read_document(original).record))
+  }
+
+  // Any such record is sent, unless it's too deep to come back.
   claim if read_document(original) returns document
       and map_record(mapping, document.record) returns made
       and reading.is_readable(made.carrier) returns true {
-    succeeds and identical(result, made)
+    succeeds
   }
 
   mapped = map_record(mapping, read_document(original).record)
