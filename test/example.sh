@@ -4,6 +4,27 @@ set -eu
 cp "$(dirname "$0")"/../examples/* .
 
 "$PROGRAM" forward -q acme.map order.json > carrier.json
+diff - carrier.json <<'END'
+{
+  "reference": "A-1042",
+  "product": "STD",
+  "consignee": {
+    "name": "Ann Lee",
+    "city": "Leeds"
+  },
+  "parcels": [
+    {
+      "barcode": "B1",
+      "weight": 2.50
+    },
+    {
+      "barcode": "B2",
+      "weight": 410
+    }
+  ]
+}
+END
+
 "$PROGRAM" backward -q acme.map order.json carrier.json > same.json
 cmp order.json same.json
 
