@@ -1,8 +1,5 @@
 # Notes
 
-## Open questions
-None.
-
 ## Rules that must always hold
 1. Sending back an unedited record gives the customer's original, byte for byte. Moves can get it
    refused, but never change it.
@@ -15,8 +12,8 @@ None.
    all its own hidden fields and nobody else's.
 6. Every change to the customer's record is reported, with the pieces that handled it. A customer
    who follows the report ends up with the printed record.
-7. An edit that both removes and adds parcels is refused without `--allow-replace`, and no other edit
-   needs it. A rekeyed or moved parcel counts as neither.
+7. An edit that both removes and adds parcels, even in different lists, is refused without
+   `--allow-replace`, and no other edit needs it. A rekeyed or moved parcel counts as neither.
 8. A mapping or a file of moves gives the same records, reports and errors, whichever line endings it
    was saved with.
 9. Whenever a code is chosen for the customer from several that the table lists, the report says so
@@ -28,56 +25,50 @@ None.
     says that there's none.
 
 ## Other rules
-- `--quiet` and `--allow-replace` may be repeated. `--moves` may not, even with the same file.
-- Records are JSON objects, one in each file.
-- Files are UTF-8, with or without a byte-order mark. A record is rejected if it repeats a name, has
-  half of a surrogate pair, or nests more than 1,000 levels deep. That limit protects the stack, and
-  applies to corrections too. A mapping is rejected if it names a field of the customer's that's past
-  it, counting the matches around it. Forward exits with 2 if the carrier's record would be past it,
-  since that couldn't be sent back.
+
+### Files
+- Files are UTF-8, with or without a byte-order mark. A record's file holds one JSON object, which is
+  rejected if it repeats a name or has half of a surrogate pair.
+- The limit on nesting protects the stack. A correction that would be past it is refused, and a mapping
+  is rejected if it names a field of the customer's that's past it, counting the matches around it.
+  Forward exits with 2 if the carrier's record would be past it, since that couldn't be sent back, but
+  backward can still correct such an original.
 - An original doesn't fit its mapping, in either direction, if it has a code that isn't in a table
   without `else keep`, a list or a record to translate, anything but text to split, or a list whose
   parcels can't be told apart. The exit code is 2.
-- Under `else keep`, a code that the desk changes or adds goes back by the table if it's one of the
-  table's translations, and as it is if the table doesn't have it at all. A list or a record is
-  refused.
-- A code that's only on a table's left is refused (rule 2). Under `{ "UK" -> "GB", else keep }`, the
-  desk can't type "UK", and the refusal names "GB".
-- A `chose` line names only listed codes. Under that table, a change to "GB" goes back as "UK" with no
-  such line, though an unlisted "GB" would do too.
-- A customer's unlisted code stays until the desk changes it, even if it's also one of the table's
-  translations. So under `{ "UK" -> "GB", else keep }`, their own "GB" doesn't become "UK".
-- `else keep` comes last in its table, and may be all of it. Commas are as for a pair, so one may
-  follow it, and none may begin a table. Any other unquoted `else` in a table is malformed.
-- A `#` can't touch any unquoted name in a mapping, even a key's or one partway along a path. After a
-  keyword, a code or a closing quote, it begins a comment.
-- A key is text or a number, and is compared exactly: 1, 1.0 and "1" are three keys.
-- A parcel that's named on the right of a line of `--moves` is the original that's named on the left.
-  Any other is found by its key, inside its parent's original, and is new if there's no such original
-  or a line has taken it. An original that no edited parcel comes from is removed.
-- So with no line, swapping two keys is a reorder, and hidden fields follow the keys. A corrected key
-  is then one parcel removed and another added, and with `--allow-replace` it loses its hidden fields.
-- Each move is on one line of its own, and both its names end in a key. Anything else is malformed.
-  Spaces may go between the parts of a name, and a field's name may be quoted, as in a mapping.
-- A well-formed name finds no parcel if its fields or its key's name aren't the mapping's, or its key
-  is true, false or null.
-- An empty edited record is refused once all the files have been read and the original is known to fit.
-  Moves are checked next, before the rest of the edit, and the earliest bad line is given. Only if
-  they're all good is an unedited record refused, for the first line that would rekey or move a parcel.
-- An edit that leaves out a list removes it and its parcels, and the report shows each parcel whole.
-  That needs no flag, unless the edit also adds a parcel elsewhere (rule 7).
+- The rule on a `#` that touches an unquoted name covers a key's name too, and one partway along a path.
+  After a keyword, a code or a closing quote, a `#` begins a comment.
+
+### Fields and codes
+- A field is absent if something on its path isn't a record. Adding it creates the records that are
+  missing or null, and is refused if it would overwrite anything else. Removing it leaves the customer's
+  records around it, even empty ones. Forward leaves out a nest that would be empty.
 - `split` and `match` treat the customer's null as absent, and leave it unless the desk fills it in.
   To `rename` and `translate`, null is a value like any other.
 - Where separators overlap, `split` takes the one that begins first, and `on last` the one that ends
   last. On "--", "a---b" is "a" and "-b", or with `on last`, "a-" and "b".
+- `else keep` takes commas as a pair does, so one may follow it, and none may begin a table. Any other
+  unquoted `else` in a table is malformed. Under `{ "UK" -> "GB", else keep }`, a customer's own "GB"
+  stays until the desk changes it, and the refusal of a "UK" that the desk typed names "GB".
+
+### Parcels and moves
+- A key is text or a number, and is compared exactly: 1, 1.0 and "1" are three keys. A parcel that no
+  line of moves names is new if its parent's original has none with its key, or a line has taken that
+  one. An original that no edited parcel comes from is removed. So with no line, swapping two keys is a
+  reorder, and a corrected key is a removal and an addition, which loses the hidden fields.
+- An edit that leaves out a list removes it and its parcels, and the report shows each parcel whole.
+- Each move is on one line of its own, and both its names end in a key. Anything else is malformed.
+  Spaces may go between the parts of a name, and a field's name may be quoted, as in a mapping. A
+  well-formed name finds no parcel if its fields or its key's name aren't the mapping's, or its key is
+  true, false or null.
+
+### Reports and errors
+- Only the first problem with an edit is reported, and none of that edit is carried back. An empty
+  edited record is refused once all the files have been read and the original is known to fit. Moves
+  are checked next, before the rest of the edit, and the earliest bad line is given. Only if they're all
+  good is an unedited record refused, for the first line that would rekey or move a parcel.
 - In forward's report, an empty part of a split counts as made. Backward's `for` line names all of a
   split's parts, made or not.
-- A field is absent if something on its path isn't a record. Adding it creates the records that are
-  missing or null, and is refused if it would overwrite anything else.
-- Removing a field leaves the customer's records around it, even empty ones. Forward leaves out a nest
-  that would be empty.
-- `--allow-replace` is needed even if the parcels that are removed and added are in different lists.
-- Only the first problem with an edit is reported, and none of that edit is carried back.
 - Changes are listed in the mapping's order. A list's removals come first, then its rekeys, and then
   each parcel's addition, move or edits, in the edited order. A rekeyed parcel keeps its place. One
   that's added or moved joins the end of its list, and a reorder follows if it belongs elsewhere.
@@ -85,16 +76,15 @@ None.
   fields and lists, then those inside its pallets, then those inside their boxes, and so on. Three
   kinds wait until all of that is done, and then go from the outside in too: a reorder, the removal of
   a list, and the removal of a parcel that another has left.
-- Two parcels in a list may share a key partway through a report, as in a swap. The first name of a
-  rekey or a move, and a removed parcel, are as in the original. Any other name means the parcel that
+- Two parcels in a list may share a key partway through a report, as in a swap. A removed parcel is
+  shown as in the original. Apart from the first name of a rekey or a move, a name means the parcel that
   got that key, or joined that list, last.
-- A code that's chosen from several gets a `chose` line after its change's `for` line. It names the
-  field in full, lists the other codes in the table's order, and doesn't count as a change.
-- An added parcel has a `chose` line for each choice inside it, at any depth. They follow the mapping's
-  order, and the parcels of an inner list come in that list's order. The choices for a box that moves
-  into it go with that box's own changes.
-- Values in the report and in error messages are JSON, so a control character or a direction mark is
-  escaped, as in `\u200f`. So are U+00A0, U+00AD, U+1680, U+180E, U+2000 to U+200D, U+202F, U+205F to
-  U+206F, U+3000 and U+FEFF. That goes for keys, names and arguments too, and never for a printed record.
-- Two errors spell the escape of a control character or a direction mark differently: `\u{200f}` for a
-  file that can't be read, and `\xe2\x80\x8f` for an unknown command or option.
+- A `chose` line comes after its change's `for` line. It names the field in full, lists the other codes
+  in the table's order, and doesn't count as a change. An added parcel has one for each choice inside
+  it, at any depth, in the mapping's order and each inner list's. The choices for a box that moves into
+  it go with that box's own changes.
+- Values, keys, names and arguments in reports and errors get JSON's escapes, as in `\u200f`, for
+  control characters, direction marks, U+00A0, U+00AD, U+1680, U+180E, U+2000 to U+200D, U+202F, U+205F
+  to U+206F, U+3000 and U+FEFF. That doesn't go for a printed record. Two errors spell a control
+  character or a direction mark differently: `\u{200f}` for a file that can't be read, and
+  `\xe2\x80\x8f` for an unknown command or option.
